@@ -1,0 +1,15 @@
+# Notes
+
+## Open questions about the spec
+- **What does the scoring command see?** The spec doesn't say. It gets its own fold's records without their labels, and nothing of the other folds. A model that was trained on the other folds would carry their labels into the scores that their own maps are fitted on. So the model has to be trained beforehand, on other data.
+- **Are the other folds calibrated while one is missing?** Yes, on the folds that have scores. Their probabilities then change when the missing fold is rerun, to exactly those of a run in which nothing failed. That is how "a rerun of one fold gives byte-identical output" is read.
+- **What if a fold that already has scores is rerun?** If the command gives other scores, the saved ones are kept, so the output stays the same, and the rerun reports it. If the command fails, the fold becomes missing, as any failed fold does.
+
+## Rules that must always hold
+1. No record is calibrated by a map that was fitted on its own fold.
+2. Within a fold, a higher score never gets a lower probability, and every probability is between 0 and 1.
+3. If a fold's command fails, its records are marked missing and never calibrated, whatever the command printed.
+4. A record's fold depends only on its id, the run's key and the number of folds, so a rerun never moves it.
+5. Rerunning a fold gives, byte for byte, the results of a run in which nothing failed.
+6. The reliability table counts each calibrated record once, and no other.
+7. A crash never leaves results that disagree with the saved scores, and a new run never overwrites an earlier one.
