@@ -1,0 +1,119 @@
+// Fits a logistic curve to labeled scores by Platt's method, with Newton steps.
+import extra/dual { Dual, Elementary }
+import ./curve { Axis, Curve }
+
+pub data Sample { score: F64, is_positive: Bool }
+
+// A sample in the fit's own terms: its place on the axis, and the probability to aim for.
+data Point { position: F64, target: F64 }
+
+// The intercept and the slope.
+type Line = [F64; 2]
+
+// The fit ends when a step would reduce the loss by less than this share of it.
+const tolerance = 1e-10
+
+// Rounding leaves a trace of a slope where there is none. One this small changes no sample's
+// probability by a millionth.
+const negligible_slope = 1e-9
+
+// Returns the best curve that doesn't decrease, or none if there are no samples.
+pub fn fit(samples: [Sample]) -> Curve? uses nothing {
+  claim (result is none) == samples.is_empty()
+
+  if samples.is_empty() { return none }
+  axis = axis_around(samples.map(sample => sample.score))
+  points = points_on(axis, samples)
+
+  mean = points.sum(point => point.target) / F64(points.size)
+  flat = Curve { axis, intercept: (mean / (1.0 - mean)).ln(), slope: 0.0 }
+  if points.all(point => point.position == 0.0) { return flat }
+
+  // The loss is convex, so if the best curve of all falls, the best one that doesn't is flat.
+  [intercept, slope] = minimize_loss(points, [flat.intercept, 0.0])
+  if slope > negligible_slope { Curve { axis, intercept, slope } } else { flat }
+}
+
+// Puts the scores between -1 and 1. Their median goes at 0, where floats are finest, so that an
+// outlier doesn't squeeze the rest together.
+fn axis_around(take scores: List<F64>) -> Axis {
+  require not scores.is_empty()
+
+  scores.sort()
+  center = scores[scores.size / 2]
+  below = center / 2.0 - scores[0] / 2.0
+  above = scores[scores.size - 1] / 2.0 - center / 2.0
+  half_radius = max(below, above)
+  Axis { center, half_radius: if half_radius > 0.0 { half_radius } else { 1.0 } }
+}
+
+// Platt's targets stop just short of 0 and 1. So a best curve exists even if the scores separate
+// the labels perfectly, or all the labels are the same.
+fn points_on(axis: Axis, samples: [Sample]) -> List<Point> {
+  positives = samples.count(sample => sample.is_positive)
+  high = F64(positives + 1) / F64(positives + 2)
+  low = 1.0 / F64(samples.size - positives + 2)
+  samples.map(sample => Point {
+    position: axis.position(sample.score),
+    target: if sample.is_positive { high } else { low },
+  })
+}
+
+// The cross-entropy between the curve and the targets.
+fn loss<T: Elementary>(points: [Point], line: [T; 2]) -> T {
+  var total: T = 0.0
+  for point in points {
+    log_odds = line[0] + line[1] * point.position
+    total += softplus(log_odds) - log_odds * point.target
+  }
+
+  total
+}
+
+// ln(1 + exp(x)), which doesn't overflow.
+fn softplus<T: Elementary>(x: T) -> T {
+  if x.real() > 0.0 { x + (-x).exp().log1p() } else { x.exp().log1p() }
+}
+
+// Each round lowers the loss or is the last.
+fn minimize_loss(points: [Point], start: Line) -> Line {
+  var line = start
+  loop {
+    step = newton_step(points, line)
+    if step.gain <= tolerance * step.loss { return moved(line, step.direction, 1.0) }
+    line = backtrack(points, line, step) else return line
+  }
+}
+
+// `loss` is that at the step's start, and `gain` is how fast it falls along `direction`.
+data Step { loss: F64, direction: Line, gain: F64 }
+
+fn newton_step(points: [Point], line: Line) -> Step {
+  here = loss(points, Dual.variables(Dual.variables(line)))
+  [g0, g1] = here.v.d
+
+  // A slightly heavier diagonal keeps rounding from making the Hessian singular.
+  h00 = here.d[0].d[0] * (1.0 + 1e-12)
+  h11 = here.d[1].d[1] * (1.0 + 1e-12)
+  h01 = here.d[0].d[1]
+  determinant = h00 * h11 - h01 * h01
+  direction = [(h01 * g1 - h11 * g0) / determinant, (h01 * g0 - h00 * g1) / determinant]
+  Step { loss: here.real(), direction, gain: -(g0 * direction[0] + g1 * direction[1]) }
+}
+
+// A whole step can overshoot, so this halves it until the loss falls by enough (Armijo's rule).
+// Returns none if no part of it helps.
+fn backtrack(points: [Point], line: Line, step: Step) -> Line? {
+  var share = 1.0
+  while share * step.gain > F64.epsilon() * step.loss {
+    candidate = moved(line, step.direction, share)
+    if loss(points, candidate) < step.loss - 1e-4 * share * step.gain { return candidate }
+    share /= 2.0
+  }
+
+  none
+}
+
+fn moved(line: Line, direction: Line, share: F64) -> Line {
+  [line[0] + share * direction[0], line[1] + share * direction[1]]
+}
