@@ -1,0 +1,80 @@
+// The reliability table, which compares calibrated probabilities with what happened.
+import csv
+import ./calibration { Outcome, Row }
+import ./curve { Millionths, Probability, steps }
+
+// A bin can't be narrower than the step between two probabilities.
+pub type BinCount = Int where 1 <= it <= steps
+
+// `total` is the sum of the records' probabilities.
+pub data Bin { records: Int = 0, positives: Int = 0, total: Millionths = 0 }
+
+// Tallies the calibrated records in bins of equal width.
+pub fn tally(rows: [Row], outcomes: [Outcome], count: BinCount) -> List<Bin> {
+  require outcomes.size == rows.size
+
+  claim result.size == count
+  claim result.sum(bin => bin.records) == outcomes.count(outcome => outcome is :calibrated(_))
+
+  var bins = List.filled(count, Bin {})
+  for at, outcome in outcomes {
+    :calibrated(probability) = outcome else continue
+    edit bin = bins[bin_of(probability, count)]
+    bin.records += 1
+    bin.total += probability
+    if rows[at].is_positive { bin.positives += 1 }
+  }
+
+  bins
+}
+
+fn bin_of(probability: Probability, count: BinCount) -> Int {
+  // A probability is within the edges that are printed for its bin. The last bin also has 1.
+  claim 0 <= result < count
+  claim edge(result, count) <= probability
+  claim probability < edge(result + 1, count) or (probability == 1 and result == count - 1)
+
+  min(probability.units * count / steps, count - 1)
+}
+
+// The lowest probability in this bin.
+fn edge(index: Int, count: BinCount) -> Millionths {
+  Millionths.units((index * steps).ceil_div(count))
+}
+
+data Line {
+  from: Millionths,
+  to: Millionths,
+  records: Int,
+  positives: Int,
+  mean_probability: Millionths?,
+  observed_rate: Millionths?,
+}
+
+Line is csv.Csv
+
+pub fn to_csv(bins: [Bin]) -> Text {
+  require 1 <= bins.size <= steps
+
+  var out = csv.Writer.for_programs(',', line_ending: :lf)
+  out.write_header<Line>()
+  for index, bin in bins {
+    is_empty = bin.records == 0
+    out.write_record(Line {
+      from: edge(index, bins.size),
+      to: edge(index + 1, bins.size),
+      records: bin.records,
+      positives: bin.positives,
+      mean_probability: if is_empty { none } else { bin.total.div(bin.records, :half_even) },
+      observed_rate: if is_empty {
+        none
+      } else {
+        Millionths(bin.positives).div(bin.records, :half_even)
+      },
+    }) catch _ {
+      panic("a number always fits in a cell")
+    }
+  }
+
+  out.take_text()
+}
