@@ -1,0 +1,60 @@
+// Scores some of a run's folds, and then brings its results up to date.
+import io
+import ./folds { Fold }
+import ./records { Batch }
+import ./reliability
+import ./results
+import ./run_folder { RunFolder }
+import ./scorer { Attempt, Scorer }
+import ./scores { Scores }
+
+// Returns true if every record is now calibrated.
+pub fn score_and_calibrate(folder: RunFolder, batches: [Batch], using: Scorer) -> Bool {
+  using.run(
+    batches,
+    fold => folder.log_path(fold),
+    (batch, attempt) => record(folder, batch, attempt),
+  )
+  write_results(folder)
+}
+
+fn record(folder: RunFolder, batch: Batch, attempt: Attempt) {
+  match attempt {
+    :scored(found) => folder.save_scores(batch, found)
+    :failed(why) =>
+      warn("fold {batch.fold} failed: {why} (log: {folder.log_path(batch.fold).text()})")
+  }
+}
+
+// This reads the scores back, so that the results can't depend on which command saved them.
+fn write_results(folder: RunFolder) -> Bool {
+  var scored = Map<Fold, Scores>(), missing = List<Fold>()
+  for batch in folder.dataset.batches {
+    match folder.read_scores(batch) {
+      some(found) => scored[batch.fold] = found
+      none => missing.push(batch.fold)
+    }
+  }
+
+  all = folder.dataset.records
+  found = results.compute(all, scored)
+  bins = reliability.tally(found.rows, found.outcomes, folder.run.bins)
+  folder.save_results(found.to_csv(all), reliability.to_csv(bins))
+
+  for fold in found.flat_folds {
+    warn("fold {fold} has a flat map, since the other folds' scores don't rise with their labels")
+  }
+
+  if scored.size == 1 {
+    warn("only one fold has scores, so there's nothing to fit its map on")
+  }
+
+  if not missing.is_empty() {
+    warn("missing folds: {missing.map(fold => "{fold}").join(", ")}")
+  }
+
+  Console.print("calibrated {found.calibrated_count()} of {all.size} records")
+  found.calibrated_count() == all.size
+}
+
+fn warn(message: Str) { io.print_error("crossfit: {message}") }
