@@ -2,10 +2,10 @@
 import cli
 import io
 import system
-import ./folds { FoldCount, HashKey }
-import ./records
+import ./folds { Fold, FoldCount, HashKey }
+import ./records { Batch }
 import ./reliability { BinCount }
-import ./run_folder { RunFile, Unusable }
+import ./run_folder { RunFile, RunFolder, Unusable }
 import ./runner
 import ./scorer { CommandLine, JobCount, Scorer }
 
@@ -19,6 +19,8 @@ data Options {
 type Action =
   // start a run in a new folder. Put -- before the scoring command
   | run(records: cli.File, folder: cli.File, command: CommandLine, NewRun)
+  // score these folds again, or else those that are missing, and update the results
+  | rerun(folder: cli.File, folds: List<Fold>)
 
 data NewRun {
   folds: FoldCount = 5,  // how many folds to make
@@ -33,22 +35,29 @@ fn Options.scorer(self, command: CommandLine) -> Scorer {
   Scorer { command, jobs: @jobs, timeout: @timeout else forever }
 }
 
-// Returns true if every record is calibrated.
+// Returns true if all went well, with every record calibrated.
 fn perform(options: Options) -> Bool {
   match options.action {
     :run(file, path, command, new_run) => {
       folder = start_run(file, path.path(), command, new_run)
       runner.score_and_calibrate(folder, folder.dataset.batches, options.scorer(command))
     }
+    :rerun(path, named) => {
+      folder = run_folder.open(path.path())
+      if named.first_where(fold => fold > folder.run.folds) is some(fold) {
+        fail Unusable { name: path.text(), reason: "the run has no fold {fold}" }
+      }
+
+      runner.score_and_calibrate(
+        folder,
+        batches_to_rerun(folder, named),
+        options.scorer(folder.run.command),
+      )
+    }
   }
 }
 
-fn start_run(
-  file: cli.File,
-  path: Path,
-  command: CommandLine,
-  new_run: NewRun,
-) -> run_folder.RunFolder {
+fn start_run(file: cli.File, path: Path, command: CommandLine, new_run: NewRun) -> RunFolder {
   text = io.read_text(file.path())
   run = RunFile {
     key: new_run.key else HashKey.generate(),
@@ -63,6 +72,14 @@ fn start_run(
   }
 
   run_folder.create(path, run, text, dataset)
+}
+
+fn batches_to_rerun(folder: RunFolder, named: [Fold]) -> List<Batch> {
+  folder.dataset.batches.filter(batch => if named.is_empty() {
+    folder.read_scores(batch) is none
+  } else {
+    named.has(batch.fold)
+  })
 }
 
 fn main() -> u8 {

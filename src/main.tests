@@ -1,5 +1,6 @@
 // These tests run the real main on a simulated machine.
-import server/scenarios { CommandResult, read_file, run_command, write_file }
+import exec
+import server/scenarios { CommandResult, read_file, remove_file, run_command, write_file }
 
 // With this key, a and d are in fold 1, g is in fold 2, and b and c are in fold 3.
 const key = "00000000000000000000000000000000"
@@ -38,11 +39,13 @@ const reliability_table = """
 const complete = CommandResult { stdout: "calibrated 5 of 5 records\n" }
 
 // A scoring command whose score is the column x. If the file "broken" names its fold, it prints
-// every score and then fails.
+// every score and then fails. The file "drift" has digits to add to each score.
 fn model(_name: Str) -> u8 {
   fold = Env.get("CROSSFIT_FOLD") else panic("the runner names the fold")
   batch = (io.read_stdin() catch _ { return 9 }).utf8_lossy()
-  io.write_stdout(batch.replace("id,x\n", "id,score\n")) catch _ { return 9 }
+  drift = io.read_text("drift") catch _ { "" }
+  rows = batch.trim_prefix("id,x\n").replace("\n", "{drift}\n")
+  io.write_stdout("id,score\n{rows}") catch _ { return 9 }
   broken = io.read_text("broken") catch _ { "" }
   if broken.contains("{fold}") { 3 } else { 0 }
 }
@@ -58,8 +61,7 @@ fn refusal(message: Str) -> CommandResult {
 test "a run writes probabilities and a reliability table" with scenarios {
   with_tool(() => {
     expect run_command(start) == complete
-    expect read_file("out/calibrated.csv") == calibrated
-    expect read_file("out/reliability.csv") == reliability_table
+    expect_complete_results()
   })
 }
 
@@ -72,7 +74,7 @@ test "a failed fold's records are missing, and the others are calibrated without
       stdout: "calibrated 4 of 5 records\n",
       stderr: """
         crossfit: fold 2 failed: the command exited with 3 (log: out/fold-2.log)
-        crossfit: missing folds: 2
+        crossfit: missing folds: 2 (`crossfit rerun` tries them again)
 
         """,
     }
@@ -121,5 +123,97 @@ test "bad input is refused before anything is written" with scenarios {
 
     expect run_command("run in.csv out").exit_code == 2
     expect read_file("out/records.csv") is none
+  })
+}
+
+fn expect_complete_results() {
+  expect read_file("out/calibrated.csv") == calibrated
+  expect read_file("out/reliability.csv") == reliability_table
+}
+
+test "a rerun scores only the missing folds, and gives a clean run's results" with scenarios {
+  with_tool(() => {
+    broken = each("", "1", "2", "3", "12", "23", "123")
+    write_file("broken", broken)
+    _ = run_command(start)
+    remove_file("broken")
+    remove_file("in.csv")
+
+    expect run_command("rerun out") == complete
+    expect Exec.calls.size == 3 + broken.size
+    expect_complete_results()
+  })
+}
+
+test "one fold can be rerun on its own" with scenarios {
+  with_tool(() => {
+    write_file("broken", "2 3")
+    _ = run_command(start)
+    remove_file("broken")
+
+    expect run_command("rerun out 3").exit_code == 1
+    expect read_file("out/calibrated.csv") == calibrated_without_fold_2
+    expect run_command("rerun out 2 2") == complete
+    expect Exec.calls.size == 5
+    expect_complete_results()
+  })
+}
+
+test "a random key is saved, so a rerun keeps the folds" with scenarios {
+  with_tool(() => {
+    write_file("in.csv", "id,x,label\n" + List.filled_by(60, n => "{n},{n},{n / 30}\n").join(""))
+    expect run_command("run in.csv out -- model").exit_code == 0
+    first = read_file("out/calibrated.csv")
+    remove_file("out/fold-1.csv")
+    expect run_command("rerun out 1 2").exit_code == 0
+    expect read_file("out/calibrated.csv") == first
+
+    expect run_command("run in.csv other -- model").exit_code == 0
+    expect read_file("other/calibrated.csv") != first
+  })
+}
+
+test "a rerun that gives other scores changes nothing, and says so" with scenarios {
+  with_tool(() => {
+    expect run_command(start) == complete
+    write_file("drift", ".5")
+    expect run_command("rerun out 2") == CommandResult {
+      ..complete,
+      exit_code: 1,
+      stderr: "crossfit: fold 2 gave other scores than before, so the earlier ones were kept\n",
+    }
+
+    expect_complete_results()
+  })
+}
+
+test "a fold that fails when it's rerun becomes missing" with scenarios {
+  with_tool(() => {
+    expect run_command(start) == complete
+    write_file("broken", "2")
+    expect run_command("rerun out 2").exit_code == 1
+    expect read_file("out/calibrated.csv") == calibrated_without_fold_2
+  })
+}
+
+test "a rerun refuses a fold that doesn't exist, and a damaged folder" with scenarios {
+  with_tool(() => {
+    expect run_command("rerun out").exit_code == 2
+    expect run_command(start) == complete
+    expect run_command("rerun out 4") == refusal("out: the run has no fold 4")
+    expect run_command("rerun out 0").exit_code == 2
+
+    write_file("out/fold-2.csv", "id,score\n")
+    expect run_command("rerun out") == refusal(
+      "out/fold-2.csv: there's no score for the id g. Delete it to have that fold scored again"
+    )
+
+    write_file("out/records.csv", input.replace("a,1,1", "a,1,0"))
+    expect run_command("rerun out")
+      == refusal("out/records.csv: it has changed since the run began")
+
+    write_file("out/run.json", "\{}")
+    expect run_command("rerun out").stderr.starts_with("crossfit: out/run.json: ")
+    expect_complete_results()
   })
 }

@@ -65,6 +65,26 @@ pub fn create(
   RunFolder { path, run, dataset, _lock: lock }
 }
 
+pub fn open(path: Path) -> RunFolder {
+  lock = io.lock("{path}/")
+  run_path: Path = "{path}/run.json"
+  run = json.decode_saved<RunFile>(io.read(run_path)) catch json.Error(problem) {
+    fail unusable(run_path, "{problem}")
+  }
+
+  records_path: Path = "{path}/records.csv"
+  text = io.read_text(records_path)
+  if digest(text) != run.records_sha256 {
+    fail unusable(records_path, "it has changed since the run began")
+  }
+
+  dataset = records.parse(text, run.split()) catch problem {
+    fail unusable(records_path, "{problem}")
+  }
+
+  RunFolder { path, run, dataset, _lock: lock }
+}
+
 pub fn RunFolder.log_path(self, fold: Fold) -> Path { "{@path}/fold-{fold}.log" }
 
 fn RunFolder.scores_path(self, fold: Fold) -> Path { "{@path}/fold-{fold}.csv" }
@@ -79,7 +99,19 @@ pub fn RunFolder.read_scores(self, batch: Batch) -> Scores? {
 }
 
 pub fn RunFolder.save_scores(self, batch: Batch, found: Scores) {
+  @remove_results()
   io.save(@scores_path(batch.fold), scores.to_csv(found, batch.ids))
+}
+
+pub fn RunFolder.remove_scores(self, batch: Batch) {
+  @remove_results()
+  io.remove(@scores_path(batch.fold))
+}
+
+// This comes before any change to the scores, so that a crash can't leave stale results.
+fn RunFolder.remove_results(self) {
+  io.remove("{@path}/calibrated.csv")
+  io.remove("{@path}/reliability.csv")
 }
 
 pub fn RunFolder.save_results(self, calibrated_csv: Str, reliability_csv: Str) {

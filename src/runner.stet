@@ -8,22 +8,46 @@ import ./run_folder { RunFolder }
 import ./scorer { Attempt, Scorer }
 import ./scores { Scores }
 
-// Returns true if every record is now calibrated.
+// Returns true if every record is now calibrated, and no fold contradicted its saved scores.
 pub fn score_and_calibrate(folder: RunFolder, batches: [Batch], using: Scorer) -> Bool {
+  var is_reproduced = true
   using.run(
     batches,
     fold => folder.log_path(fold),
-    (batch, attempt) => record(folder, batch, attempt),
+    (batch, attempt) => {
+      if not record(folder, batch, attempt) { is_reproduced = false }
+    },
   )
-  write_results(folder)
+
+  is_complete = write_results(folder)
+  is_complete and is_reproduced
 }
 
-fn record(folder: RunFolder, batch: Batch, attempt: Attempt) {
-  match attempt {
-    :scored(found) => folder.save_scores(batch, found)
-    :failed(why) =>
-      warn("fold {batch.fold} failed: {why} (log: {folder.log_path(batch.fold).text()})")
+// Returns false if the fold already has other scores than this attempt's.
+fn record(folder: RunFolder, batch: Batch, attempt: Attempt) -> Bool {
+  // A failed attempt saves nothing, and takes away any scores that the fold had.
+  claim if attempt is :failed(_) {
+    RunFolder.save_scores never called and (fails or RunFolder.remove_scores returned _)
   }
+
+  // Scores that are saved are never replaced.
+  claim before RunFolder.save_scores(_, _, _) { last RunFolder.read_scores returned none }
+
+  match attempt {
+    :failed(why) => {
+      warn("fold {batch.fold} failed: {why} (log: {folder.log_path(batch.fold).text()})")
+      folder.remove_scores(batch)
+    }
+    :scored(found) => match folder.read_scores(batch) {
+      none => folder.save_scores(batch, found)
+      some(saved) => if found != saved {
+        warn("fold {batch.fold} gave other scores than before, so the earlier ones were kept")
+        return false
+      }
+    }
+  }
+
+  true
 }
 
 // This reads the scores back, so that the results can't depend on which command saved them.
@@ -50,7 +74,9 @@ fn write_results(folder: RunFolder) -> Bool {
   }
 
   if not missing.is_empty() {
-    warn("missing folds: {missing.map(fold => "{fold}").join(", ")}")
+    warn(
+      "missing folds: {missing.map(fold => "{fold}").join(", ")} (`crossfit rerun` tries them again)"
+    )
   }
 
   Console.print("calibrated {found.calibrated_count()} of {all.size} records")
