@@ -1,6 +1,8 @@
 // These tests run the real main on a simulated machine.
 import exec
-import server/scenarios { CommandResult, read_file, remove_file, run_command, write_file }
+import server/scenarios {
+  CommandResult, check_concurrent, read_file, remove_file, run_command, write_file,
+}
 
 // With this key, a and d are in fold 1, g is in fold 2, and b and c are in fold 3.
 const key = "00000000000000000000000000000000"
@@ -216,4 +218,54 @@ test "a rerun refuses a fold that doesn't exist, and a damaged folder" with scen
     expect run_command("rerun out").stderr.starts_with("crossfit: out/run.json: ")
     expect_complete_results()
   })
+}
+
+// Each file of results is either absent, or agrees with whether fold 2 has saved scores.
+fn expect_no_stale_results() {
+  is_scored = read_file("out/fold-2.csv") is not none
+  if read_file("out/calibrated.csv") is some(text) {
+    expect text == if is_scored { calibrated } else { calibrated_without_fold_2 }
+  }
+
+  if read_file("out/reliability.csv") is some(text) {
+    expect (text == reliability_table) == is_scored
+  }
+}
+
+test "after a crash or a disk failure, a run can be finished" with scenarios {
+  with_tool(() => {
+    _ = simulate(() => run_command(start))
+    expect run_command(if read_file("out/run.json") is none { start } else { "rerun out" })
+      == complete
+    expect_complete_results()
+  })
+}
+
+test "a crash or a disk failure in a rerun leaves no stale results" with scenarios {
+  with_tool(() => {
+    // Fold 2 either gains its scores or loses them.
+    (at_first, later) = each(("2", ""), ("", "2"))
+    write_file("broken", at_first)
+    _ = run_command(start)
+    write_file("broken", later)
+    _ = simulate(() => run_command("rerun out 2"))
+    expect_no_stale_results()
+
+    remove_file("broken")
+    expect run_command("rerun out") == complete
+    expect_complete_results()
+  })
+}
+
+test "two reruns at once act as if one ran after the other" with scenarios {
+  with_tool(() => {
+    write_file("broken", "1 2")
+    _ = run_command(start)
+    remove_file("broken")
+    check_concurrent("rerun out 1", "rerun out 2")
+  })
+}
+
+test "of two runs that start in one folder at once, only one does" with scenarios {
+  with_tool(() => check_concurrent(start, start.replace("--bins 2", "--bins 3")))
 }
