@@ -36,7 +36,7 @@ pub fn compute(records: [Record], scored: Map<Fold, Scores>) -> Results uses not
 }
 
 fn row_of(record: Record, scored: Map<Fold, Scores>) -> Row {
-  score = scored.get(record.fold).map(by_id => by_id[record.id])
+  score = if scored.get(record.fold) is some(by_id) { by_id[record.id] } else { none }
   Row { fold: record.fold, is_positive: record.is_positive, score }
 }
 

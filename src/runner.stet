@@ -1,5 +1,5 @@
 // Scores some of a run's folds, and then brings its results up to date.
-import io
+import system
 import ./folds { Fold }
 import ./records { Batch }
 import ./reliability
@@ -83,4 +83,5 @@ fn write_results(folder: RunFolder) -> Bool {
   found.calibrated_count() == all.size
 }
 
-fn warn(message: Str) { io.print_error("crossfit: {message}") }
+// A message may quote an id, so its control characters are escaped.
+fn warn(message: Str) { Log.line("crossfit: {system.unquoted_line(message)}") }

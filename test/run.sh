@@ -48,3 +48,9 @@ expect_failed_fold 'echo stranger,1' "the command's output is invalid"
 
 expect_exit 1 "$PROGRAM" run in.csv absent -- ./no-such-model
 expect_text err "fold 1 failed: the command wasn't found"
+
+# An id can't send escape codes to the terminal.
+printf 'id,label\nred\033[31m,1\ngreen\033[32m,0\n' > colors.csv
+expect_exit 1 "$PROGRAM" run colors.csv colors --folds 2 -- echo id,score
+expect_text err 'no score for the id red'
+if grep -q "$(printf '\033')" err; then echo 'an escape code was printed'; exit 1; fi
