@@ -11,7 +11,7 @@ pub type JobCount = Int where it >= 1, "has to be at least 1"
 
 pub data Scorer {
   command: CommandLine,
-  jobs: JobCount?,    // how many children may run at once, if not all
+  jobs: JobCount,     // how many children may run at once
   timeout: Duration,  // for each child
 }
 
@@ -57,7 +57,7 @@ pub fn Scorer.run<E>(
   var outputs = List.filled(batches.size, List<u8>())
   var started = 0, ended = 0
   while ended < batches.size {
-    while started < batches.size and started - ended < (@jobs else batches.size) {
+    while started < batches.size and started - ended < @jobs {
       batch = batches[started]
       @start(edit running, started, batch, log_of(batch.fold))
       started += 1

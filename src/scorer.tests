@@ -13,7 +13,7 @@ fn next_child(delay: Duration, output: Str, code: Int = 0) {
 }
 
 // Returns a line for each attempt, in the order that they ended.
-fn attempts(batches: [Batch], jobs: JobCount? = none) -> List<Text> {
+fn attempts(batches: [Batch], jobs: JobCount = 4) -> List<Text> {
   scorer = Scorer { command: ["score", "--fast"], jobs, timeout: 1h }
   begun = Clock.monotonic()
   var lines = List<Text>()

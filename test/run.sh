@@ -54,3 +54,7 @@ printf 'id,label\nred\033[31m,1\ngreen\033[32m,0\n' > colors.csv
 expect_exit 1 "$PROGRAM" run colors.csv colors --folds 2 -- echo id,score
 expect_text err 'no score for the id red'
 if grep -q "$(printf '\033')" err; then echo 'an escape code was printed'; exit 1; fi
+
+# Hundreds of folds don't use up the file descriptors.
+awk 'BEGIN { print "id,x,label"; for (i = 0; i < 2000; i++) print i "," i "," (i * 37 % 2000 < i) }' > many.csv
+(ulimit -n 256; expect_exit 0 "$PROGRAM" run many.csv many --folds 300 -- $model)
