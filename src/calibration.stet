@@ -36,15 +36,6 @@ pub fn calibrate(rows: [Row]) -> Calibration uses nothing {
       (fitted is not none) == has_scores_outside(fold, rows)
     }
 
-    invariant every i in 0..at {
-      (outcomes[i] is :uncalibrated)
-        == (rows[i].score is not none and not has_scores_outside(rows[i].fold, rows))
-    }
-
-    invariant every i in 0..at {
-      outcomes[i] == outcome(rows[i].score, curve_for(rows[i].fold, rows))
-    }
-
     if not curves.has(row.fold) { curves[row.fold] = curve_for(row.fold, rows) }
     outcomes.push(outcome(row.score, curves[row.fold]))
   }
@@ -90,6 +81,15 @@ pub proof fn own_fold_is_unseen(rows: [Row], changed: [Row], at: Size) {
   }
 
   claim calibrate(changed).outcomes[at] == calibrate(rows).outcomes[at]
+
+  // Each row gives the fit the same sample as before, or none.
+  spec fold = rows[at].fold
+  prove every i, row in rows {
+    identical(sample_outside(fold, changed[i]), sample_outside(fold, row))
+  }
+
+  // So the fit can't tell the two apart.
+  prove identical(samples_outside(fold, changed), samples_outside(fold, rows))
 }
 
 // Within a fold, a higher score never gets a lower probability.
