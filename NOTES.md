@@ -13,3 +13,18 @@
 5. Rerunning a fold gives, byte for byte, the results of a run in which nothing failed.
 6. The reliability table counts each calibrated record once, and no other.
 7. A crash never leaves results that disagree with the saved scores, and a new run never overwrites an earlier one.
+
+## Other rules
+- A record's fold is SipHash-2-4 of its id's UTF-8 bytes, modulo the number of folds, plus 1. So folds differ in size, and aren't balanced by label.
+- The command isn't run for a fold that has no records, and that fold doesn't count as missing.
+- Ids are compared exactly, with no trimming, and can't be empty.
+- The fit aims at Platt's targets, (n + 1) / (n + 2) for n positives and 1 / (n + 2) for n negatives. As in any Platt scaling, a score that's thousands of times further out than the rest flattens the curve.
+- If the other folds' scores don't rise with their labels, a fold's map is flat. That gives a warning, and the exit code is still 0.
+- Probabilities are rounded to six places, so one can be exactly 0 or 1.
+- Bins are of equal width, and there are at most a million. Each includes its lower edge, and the last includes 1. An empty bin has a blank mean and rate.
+- Results list the records in the order of the input.
+- If a process that the command started is still running 2 s after the command exits, it's killed and the fold fails.
+- Each fold's scores are saved as soon as it ends. An interrupted command may leave no results, and `rerun` writes them again.
+- To accept new scores for a fold, delete its fold-N.csv and rerun.
+- `run` needs a folder that's new or empty, apart from hidden files and an identical records.csv.
+- A command waits while another is using the same folder.
