@@ -20,7 +20,7 @@ Build it with `stet release -o out/crossfit`, and put out/ on your PATH. In this
 | `--folds N` | 5 | At least 2, and no more than there are records |
 | `--bins N` | 10 | The rows of the reliability table |
 | `--key HEX` | random | The key from another run, to get the same folds |
-| `--jobs N` | 64 | How many folds run at once. It isn't saved, and `rerun` takes it too |
+| `--jobs N` | 32 | How many folds run at once. It isn't saved, and `rerun` takes it too |
 | `--timeout TIME` | none | For each fold, as in `30m`. It isn't saved, and `rerun` takes it too |
 
 | In the run's folder | |

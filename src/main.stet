@@ -11,7 +11,7 @@ import ./scorer { CommandLine, JobCount, Scorer }
 
 // Calibrates a model's scores, each with a map that was fitted on the other folds.
 data Options {
-  jobs: JobCount = 64,  // run at most this many folds at once
+  jobs: JobCount = 32,  // run at most this many folds at once
   timeout: Duration?,   // fail a fold whose command takes longer, such as 30m
   action: Action,
 }

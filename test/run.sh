@@ -55,6 +55,6 @@ expect_exit 1 "$PROGRAM" run colors.csv colors --folds 2 -- echo id,score
 expect_text err 'no score for the id red'
 if grep -q "$(printf '\033')" err; then echo 'an escape code was printed'; exit 1; fi
 
-# Hundreds of folds don't use up the file descriptors.
+# Hundreds of folds don't use up the file descriptors. The sleep keeps every job's slot full.
 awk 'BEGIN { print "id,x,label"; for (i = 0; i < 2000; i++) print i "," i "," (i * 37 % 2000 < i) }' > many.csv
-(ulimit -n 256; expect_exit 0 "$PROGRAM" run many.csv many --folds 300 -- $model)
+(ulimit -n 256; expect_exit 0 "$PROGRAM" run many.csv many --folds 300 -- sh -c "sleep 0.5; $model")
