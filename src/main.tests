@@ -41,13 +41,15 @@ const reliability_table = """
 const complete = CommandResult { stdout: "calibrated 5 of 5 records\n" }
 
 // A scoring command whose score is the column x. If the file "broken" names its fold, it prints
-// every score and then fails. The file "drift" has digits to add to each score.
+// every score and then fails. The records that the file "drift" names score half a point more.
 fn model(_name: Str) -> u8 {
   fold = Env.get("CROSSFIT_FOLD") else panic("the runner names the fold")
   batch = (io.read_stdin() catch _ { return 9 }).utf8_lossy()
   drift = io.read_text("drift") catch _ { "" }
-  rows = batch.trim_prefix("id,x\n").replace("\n", "{drift}\n")
-  io.write_stdout("id,score\n{rows}") catch _ { return 9 }
+  rows = batch.trim_prefix("id,x\n")
+    .lines()
+    .map(line => if drift.words().has(line.cut(',').0) { "{line}.5\n" } else { "{line}\n" })
+  io.write_stdout("id,score\n{rows.join("")}") catch _ { return 9 }
   broken = io.read_text("broken") catch _ { "" }
   if broken.contains("{fold}") { 3 } else { 0 }
 }
@@ -178,13 +180,18 @@ test "a random key is saved, so a rerun keeps the folds" with scenarios {
 test "a rerun that gives other scores changes nothing, and says so" with scenarios {
   with_tool(() => {
     expect run_command(start) == complete
-    write_file("drift", ".5")
-    expect run_command("rerun out 2") == CommandResult {
+
+    // One changed score is enough, wherever it is in its fold, and whichever fold ends last.
+    (id, fold) = each(("a", 1), ("d", 1), ("g", 2), ("b", 3), ("c", 3))
+    saved = read_file("out/fold-{fold}.csv")
+    write_file("drift", id)
+    expect run_command("rerun out {each("{fold}", "1 2 3")}") == CommandResult {
       ..complete,
       exit_code: 1,
-      stderr: "crossfit: fold 2 gave other scores than before, so the earlier ones were kept\n",
+      stderr: "crossfit: fold {fold} gave other scores than before, so the earlier ones were kept\n",
     }
 
+    expect read_file("out/fold-{fold}.csv") == saved
     expect_complete_results()
   })
 }

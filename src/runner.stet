@@ -27,11 +27,28 @@ pub fn score_and_calibrate(folder: RunFolder, batches: [Batch], using: Scorer) -
 fn record(folder: RunFolder, batch: Batch, attempt: Attempt) -> Bool {
   // A failed attempt saves nothing, and takes away any scores that the fold had.
   claim if attempt is :failed(_) {
-    RunFolder.save_scores never called and (fails or RunFolder.remove_scores returned _)
+    RunFolder.save_scores never called and (fails or RunFolder.remove_scores(_, batch) returned _)
   }
 
-  // Scores that are saved are never replaced.
-  claim before RunFolder.save_scores(_, _, _) { last RunFolder.read_scores returned none }
+  // Nothing else takes scores away, and no other fold's are touched.
+  claim before RunFolder.remove_scores(_, removed) { attempt is :failed(_) and removed == batch }
+
+  // What's saved is this attempt's scores, and they never replace others.
+  claim before RunFolder.save_scores(_, target, saving) {
+    target == batch
+      and attempt is :scored(found)
+      and identical(saving, found)
+      and last RunFolder.read_scores(_, checked) returned none
+      and checked == batch
+  }
+
+  // A fold that had no scores gets them, and one that had is compared on every record.
+  claim if succeeds and attempt is :scored(found) {
+    last RunFolder.read_scores(_, checked) returned had and checked == batch and match had {
+      none => result and RunFolder.save_scores returned _
+      some(saved) => result == (found == saved)
+    }
+  }
 
   match attempt {
     :failed(why) => {
