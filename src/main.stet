@@ -37,6 +37,13 @@ fn Options.scorer(self, command: CommandLine) -> Scorer {
 
 // Returns true if all went well, with every record calibrated.
 fn perform(options: Options) -> Bool {
+  // Every action scores with the command that's saved in its run, and with the limits it was given.
+  claim before runner.score_and_calibrate(folder, _, using) {
+    using.command == folder.run.command
+      and using.jobs == options.jobs
+      and using.timeout == (options.timeout else forever)
+  }
+
   match options.action {
     :run(file, path, command, new_run) => {
       folder = start_run(file, path.path(), command, new_run)

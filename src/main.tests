@@ -1,5 +1,6 @@
 // These tests run the real main on a simulated machine.
 import exec
+import tasks
 import server/scenarios {
   CommandResult, check_concurrent, read_file, remove_file, run_command, write_file,
 }
@@ -42,9 +43,12 @@ const complete = CommandResult { stdout: "calibrated 5 of 5 records\n" }
 
 // A scoring command whose score is the column x. If the file "broken" names its fold, it prints
 // every score and then fails. The records that the file "drift" names score half a point more.
+// It takes 10 s if the file "slow" names its fold.
 fn model(_name: Str) -> u8 {
   fold = Env.get("CROSSFIT_FOLD") else panic("the runner names the fold")
   batch = (io.read_stdin() catch _ { return 9 }).utf8_lossy()
+  slow = io.read_text("slow") catch _ { "" }
+  if slow.contains("{fold}") and tasks.sleep(10s) != :woke { return 9 }
   drift = io.read_text("drift") catch _ { "" }
   rows = batch.trim_prefix("id,x\n")
     .lines()
@@ -202,6 +206,48 @@ test "a fold that fails when it's rerun becomes missing" with scenarios {
     write_file("broken", "2")
     expect run_command("rerun out 2").exit_code == 1
     expect read_file("out/calibrated.csv") == calibrated_without_fold_2
+  })
+}
+
+// Returns a command that scores all three folds with these options: a new run, or either kind of
+// rerun. A rerun's folder is prepared first, by a run with other options, which mustn't carry over.
+fn each_way_to_score(options: Str) -> Text {
+  way = each("run", "rerun out", "rerun out 1 2 3")
+  if way == "run" { return start.replace("-- model", "{options} -- model") }
+  write_file("broken", "1 2 3")
+  expect run_command(start.replace("-- model", "--jobs 1 --timeout 2s -- model")).exit_code == 1
+  remove_file("broken")
+  "{way} {options}".trim()
+}
+
+test "--jobs limits how many folds run at once, in a run and in a rerun" with scenarios {
+  with_tool(() => {
+    (options, rounds) = each(("--jobs 1", 3), ("-j 2", 2), ("--jobs 3", 1), ("", 1))
+    command = each_way_to_score(options)
+    write_file("slow", "1 2 3")
+    begun = Clock.monotonic()
+    expect run_command(command) == complete
+    expect (Clock.monotonic() - begun).seconds() == 10 * rounds
+    expect_complete_results()
+  })
+}
+
+test "--timeout fails just the folds that take longer, in a run and in a rerun" with scenarios {
+  with_tool(() => {
+    command = each_way_to_score("--timeout 9s")
+    write_file("slow", "2")
+    result = run_command(command)
+    expect result.exit_code == 1
+    expect result.stderr.starts_with("crossfit: fold 2 failed: the command ran out of time")
+    expect read_file("out/calibrated.csv") == calibrated_without_fold_2
+  })
+}
+
+test "a fold's time starts when it does, and not while it waits for its turn" with scenarios {
+  with_tool(() => {
+    command = each_way_to_score("--timeout 11s --jobs 1")
+    write_file("slow", "1 2 3")
+    expect run_command(command) == complete
   })
 }
 
