@@ -30,6 +30,19 @@ expect_exit 0 "$PROGRAM" run in.csv whole --timeout 30s -- sh -c "
 expect_text out 'calibrated 200 of 200 records'
 expect_text whole/fold-4.log 'note from 4'
 
+# A fold's log holds only its latest attempt, whether that failed or not, and however short it is.
+echo 'a long first complaint' > message
+touch broken
+expect_exit 1 "$PROGRAM" run in.csv logged -- sh -c "cat message >&2; $model; [ ! -e broken ]"
+echo second > message
+expect_exit 1 "$PROGRAM" rerun logged 2
+cmp message logged/fold-2.log
+: > message
+rm broken
+expect_exit 1 "$PROGRAM" rerun logged 2
+cmp message logged/fold-2.log
+expect_text logged/fold-1.log 'a long first complaint'
+
 # Runs the model, and then has fold 2 do something wrong. Checks that only that fold is missing.
 expect_failed_fold() {
   rm -rf failed
