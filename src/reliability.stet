@@ -16,8 +16,13 @@ pub fn tally(rows: [Row], outcomes: [Outcome], count: BinCount) -> List<Bin> {
   claim result.size == count
   claim result.sum(bin => bin.records) == outcomes.count(outcome => outcome is :calibrated(_))
 
+  // Each bin tallies the calibrated records whose probabilities it covers, and no others.
+  claim every index, bin in result { is_tally(bin, index, count, rows, outcomes) }
+
   var bins = List.filled(count, Bin {})
   for at, outcome in outcomes {
+    invariant every index, bin in bins { is_tally(bin, index, count, rows, outcomes[..at]) }
+
     :calibrated(probability) = outcome else continue
     edit bin = bins[bin_of(probability, count)]
     bin.records += 1
@@ -28,7 +33,33 @@ pub fn tally(rows: [Row], outcomes: [Outcome], count: BinCount) -> List<Bin> {
   bins
 }
 
+// Whether `bin` has the right numbers to be the one at `index`, of `count` bins.
+pub spec fn is_tally(bin: Bin, index: Int, count: Int, rows: [Row], outcomes: [Outcome]) -> Bool {
+  records = outcomes.count(outcome => covers(index, count, outcome))
+  positives = range_list(0, outcomes.size).count(
+    at => covers(index, count, outcomes[at]) and rows.get(at) is some(row) and row.is_positive
+  )
+  total = outcomes.sum(outcome => match outcome {
+    :calibrated(probability) if covers(index, count, outcome) => probability.units
+    else => 0
+  })
+
+  bin.records == records and bin.positives == positives and bin.total.units == total
+}
+
+// A bin covers index / count <= probability < (index + 1) / count, and the last also covers 1.
+pub spec fn covers(index: Int, count: Int, outcome: Outcome) -> Bool {
+  outcome is :calibrated(probability)
+    and index * 1_000_000 <= probability.units * count
+    and (probability.units * count < (index + 1) * 1_000_000 or index == count - 1)
+}
+
 fn bin_of(probability: Probability, count: BinCount) -> Int {
+  // This bin covers the probability, and no other does.
+  claim every index in 0..count {
+    covers(index, count, :calibrated(probability)) == (index == result)
+  }
+
   // A probability is within the edges that are printed for its bin. The last bin also has 1.
   claim 0 <= result < count
   claim edge(result, count) <= probability

@@ -37,3 +37,42 @@ test "records that aren't calibrated aren't counted" {
   expect table_of([(:missing, true), (:uncalibrated, true)], 1)
     == header + "0.000000,1.000000,0,0,,\n"
 }
+
+type Units = Int where 0 <= it <= 1_000_000
+type FewBins = Int where 1 <= it <= 12
+
+// Reads a cell such as 0.250000 as a number of millionths.
+fn units_in(cell: Str) -> Int { cell.replace(".", "").to_int() else panic("that's a number") }
+
+test "each line describes the records between its printed edges" (
+  drawn: List<(Units, Bool)>,
+  count: FewBins,
+) {
+  results: List<(Outcome, Bool)> =
+    drawn.map(((units, is_positive)) => (Outcome.calibrated(Millionths.units(units)), is_positive))
+  table_text = table_of(results, count)
+  lines = table_text.trim_prefix(header).lines()
+  expect lines.size == count
+
+  var previous_edge = 0
+  for line in lines {
+    cells = line.split(',').list()
+    (from, to) = (units_in(cells[0]), units_in(cells[1]))
+    expect from == previous_edge and (to - from - 1_000_000 / count) is 0 | 1
+    previous_edge = to
+
+    inside = drawn.filter(((units, _)) => from <= units < to or units == to == 1_000_000)
+    positives = inside.count(record => record.1)
+    expect cells[2..4] == ["{inside.size}", "{positives}"]
+    if inside.is_empty() {
+      expect cells[4..] == ["", ""]
+    } else {
+      // The mean and the rate are each within half a millionth.
+      total = inside.sum(record => record.0)
+      expect 2 * (units_in(cells[4]) * inside.size - total).abs() <= inside.size
+      expect 2 * (units_in(cells[5]) * inside.size - positives * 1_000_000).abs() <= inside.size
+    }
+  }
+
+  expect previous_edge == 1_000_000
+}
