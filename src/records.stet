@@ -7,9 +7,45 @@ pub data Record { id: Text, fold: Fold, is_positive: Bool }
 // One fold's work for the scoring command. `input` is CSV with every column but the label.
 pub data Batch { fold: Fold, ids: List<Text>, input: Text }
 
-pub data Dataset {
-  records: List<Record>,  // in the order of the file
-  batches: List<Batch>,   // in the order of their folds, without the folds that are empty
+pub type Dataset {
+  pub readonly records: List<Record>,  // in the order of the file
+  pub readonly batches: List<Batch>,   // in the order of their folds
+}
+  claim @records.all_distinct(record => record.id)
+
+  // Each fold that has records has one batch, which lists just their ids, in order.
+  claim @batches.all_distinct(batch => batch.fold)
+  claim every record in @records { @batches.any(batch => batch.fold == record.fold) }
+  claim every batch in @batches {
+    batch.ids.size > 0 and batch.ids == ids_in(batch.fold, @records)
+  }
+
+  // So a record is in the batch of its own fold, and in no other.
+  claim every batch in @batches {
+    every record in @records { batch.ids.has(record.id) == (batch.fold == record.fold) }
+  }
+
+pub spec fn ids_in(fold: Int, records: [Record]) -> [Text] {
+  opaque
+  records.filter(record => record.fold == fold).map(record => record.id)
+}
+
+proof fn one_more_record(records: [Record], record: Record) {
+  claim ids_in(record.fold, records + [record]) == ids_in(record.fold, records) + [record.id]
+  claim every other: Int {
+    other == record.fold or ids_in(other, records + [record]) == ids_in(other, records)
+  }
+
+  claim records.any(earlier => earlier.fold == record.fold)
+    or ids_in(record.fold, records).size == 0
+}
+
+proof fn is_listed_once(fold: Int, records: [Record]) {
+  require records.all_distinct(record => record.id)
+
+  claim every record in records {
+    ids_in(fold, records).has(record.id) == (fold == record.fold)
+  }
 }
 
 pub type InvalidRecords =
@@ -43,6 +79,10 @@ pub fn parse(text: Str, split: Split) -> Dataset {
 }
 
 fn read_rows(text: Str, split: Split) -> Dataset {
+  claim if succeeds {
+    every record in result.records { record.fold == split.fold_of(record.id) }
+  }
+
   var reader = csv.named_reader(text, ',')
   id_column = column(reader.names, "id")
   label_column = column(reader.names, "label")
@@ -50,6 +90,12 @@ fn read_rows(text: Str, split: Split) -> Dataset {
 
   var records = List<Record>(), seen = Set<Text>(), batches = Map<Fold, Batch>()
   while reader.next() {
+    invariant every record in records { record.fold == split.fold_of(record.id) }
+    invariant every record in records { seen.has(record.id) and batches.has(record.fold) }
+    invariant records.all_distinct(record => record.id)
+    invariant every fold, batch in batches { batch.fold == fold and batch.ids.size > 0 }
+    invariant every fold, batch in batches { batch.ids == ids_in(fold, records) }
+
     id = reader.row[id_column]
     if id.is_empty() { fail InvalidRecords.empty_id(reader.line) }
     if seen.has(id) { fail InvalidRecords.repeated_id(reader.line) }
@@ -58,7 +104,9 @@ fn read_rows(text: Str, split: Split) -> Dataset {
     is_positive =
       parse_label(reader.row[label_column]) else fail InvalidRecords.bad_label(reader.line)
     fold = split.fold_of(id)
-    records.push(Record { id, fold, is_positive })
+    record = Record { id, fold, is_positive }
+    proof one_more_record(records, record)
+    records.push(record)
 
     edit batch = batches.get_or_insert_by(fold, () => Batch { fold, ids: [], input: header })
     batch.ids.push(id)
@@ -69,7 +117,15 @@ fn read_rows(text: Str, split: Split) -> Dataset {
     fail InvalidRecords.fewer_than_folds(records.size, split.count)
   }
 
-  Dataset { records, batches: batches.values().sorted_by(batch => batch.fold) }
+  in_order = batches.values().sorted_by(batch => batch.fold)
+  prove every batch in in_order { batch.ids == ids_in(batch.fold, records) }
+  prove every batch in in_order {
+    every record in records { batch.ids.has(record.id) == (batch.fold == record.fold) }
+  } by {
+    is_listed_once(batch.fold, records)
+  }
+
+  Dataset { records, batches: in_order }
 }
 
 fn column(names: [Text], name: Str) -> Int {

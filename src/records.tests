@@ -18,6 +18,42 @@ test "a batch has its own fold's records, with every column but the label" {
   ]
 }
 
+// Reads CSV, with its header as the first row.
+fn rows_of(text: Str) -> List<List<Text>> {
+  var reader = csv.reader(text, ','), rows = List<List<Text>>()
+  while reader.next() { rows.push(reader.row) }
+  rows
+}
+
+test "whatever the cells hold, a batch's input is its own records without their labels" (
+  any_cells: Map<Text, (Text, Bool)>,
+) {
+  // An empty id and too few records are refused, which another test checks.
+  var drawn = copy any_cells
+  drawn.retain((id, _) => not id.is_empty())
+  if drawn.size < 2 { return }
+
+  label_column = each(0..3)
+  var file = csv.Writer.for_programs(',')
+  var names: List<Text> = ["note", "id"]
+  names.insert(label_column, "label")
+  file.write_row(names)
+  for id, (note, is_positive) in drawn {
+    var cells: List<Text> = [note, id]
+    cells.insert(label_column, if is_positive { "1" } else { "0" })
+    file.write_row(cells)
+  }
+
+  dataset = parse(file.take_text(), two_folds())
+  expect dataset.records.map(record => (record.id, record.is_positive))
+    == drawn.map((id, cells) => (id, cells.1))
+  for batch in dataset.batches {
+    rows = rows_of(batch.input)
+    expect rows[0] == ["note", "id"]
+    expect rows[1..].map(row => (row[0], row[1])) == batch.ids.map(id => (drawn[id].0, id))
+  }
+}
+
 test "a fold with no records has no batch" {
   expect parse("id,label\nb,1\nc,0\n", two_folds()).batches.map(batch => batch.fold) == [1]
 }
