@@ -54,6 +54,9 @@ fn curve_for(fold: Fold, rows: [Row]) -> Curve? {
 }
 
 fn samples_outside(fold: Fold, rows: [Row]) -> List<Sample> {
+  // No scored record of another fold is left out of the fit.
+  claim result.size == rows.count(row => row.fold != fold and row.score is not none)
+
   rows.filter_map(row => sample_outside(fold, row))
 }
 

@@ -10,17 +10,27 @@ pub data Results { rows: List<Row>, outcomes: List<Outcome>, flat_folds: List<Fo
 
 // `scored` has an entry for each fold whose command has succeeded.
 pub fn compute(records: [Record], scored: Map<Fold, Scores>) -> Results uses nothing {
-  // Calibration is given each record's own fold and label.
+  proved require are_whole_folds(records, scored)
+
+  // Calibration is given each record's own fold, label and score.
   claim result.rows.size == records.size and result.outcomes.size == records.size
   claim every at, record in records {
     result.rows[at].fold == record.fold and result.rows[at].is_positive == record.is_positive
   }
 
+  claim every at, record in records { identical(result.rows[at].score, score_of(record, scored)) }
   claim result.outcomes == calibration.calibrate(result.rows).outcomes
 
   // The records that are missing are just those of the folds that have no scores.
   claim every at, record in records {
     (result.outcomes[at] is :missing) == not scored.has(record.fold)
+  }
+
+  // The rest are calibrated, unless no record of another fold has a score.
+  claim every at, record in records {
+    (result.outcomes[at] is :calibrated(_))
+      == (scored.has(record.fold)
+        and records.any(other => other.fold != record.fold and scored.has(other.fold)))
   }
 
   rows = records.map(record => row_of(record, scored))
@@ -33,6 +43,18 @@ pub fn compute(records: [Record], scored: Map<Fold, Scores>) -> Results uses not
     }
   )
   Results { rows, outcomes: found.outcomes, flat_folds: flat_folds.sorted() }
+}
+
+// The score that's filed under the record's id, in its own fold's scores.
+pub spec fn score_of(record: Record, scored: Map<Fold, Scores>) -> F64? {
+  (try scored.get(record.fold)).get(record.id)
+}
+
+// A fold that has scores has one for each of its records.
+pub spec fn are_whole_folds(records: [Record], scored: Map<Fold, Scores>) -> Bool {
+  every record in records {
+    scored.has(record.fold) == (score_of(record, scored) is not none)
+  }
 }
 
 fn row_of(record: Record, scored: Map<Fold, Scores>) -> Row {
@@ -60,4 +82,53 @@ pub fn Results.to_csv(self, records: [Record]) -> Text {
   }
 
   out.take_text()
+}
+
+// A record's outcome stays the same, whatever happens to its own label, and to the labels and the
+// saved scores of the rest of its fold.
+pub proof fn own_fold_is_unseen(
+  records: [Record],
+  scored: Map<Fold, Scores>,
+  relabeled: [Record],
+  rescored: Map<Fold, Scores>,
+  at: Size,
+) {
+  require are_whole_folds(records, scored), are_whole_folds(relabeled, rescored)
+  require at < records.size, relabeled.size == records.size
+  require every i, record in records {
+    relabeled[i].id == record.id
+      and relabeled[i].fold == record.fold
+      and (record.fold == records[at].fold or relabeled[i].is_positive == record.is_positive)
+  }
+
+  require identical(score_of(records[at], rescored), score_of(records[at], scored))
+  require every fold: Fold {
+    fold == records[at].fold or identical(rescored.get(fold), scored.get(fold))
+  }
+
+  claim compute(relabeled, rescored).outcomes[at] == compute(records, scored).outcomes[at]
+
+  if compute(records, scored) returns before and compute(relabeled, rescored) returns after {
+    calibration.own_fold_is_unseen(before.rows, after.rows, at)
+  }
+}
+
+// Within a fold, a record with a higher saved score never gets a lower probability.
+pub proof fn order_is_kept(
+  records: [Record],
+  scored: Map<Fold, Scores>,
+  lower: Size,
+  higher: Size,
+) {
+  require are_whole_folds(records, scored)
+  require lower < records.size, higher < records.size, records[lower].fold == records[higher].fold
+  require score_of(records[lower], scored) is some(low)
+    and score_of(records[higher], scored) is some(high)
+    and low <= high
+
+  claim if compute(records, scored) returns found and found.outcomes[lower] is :calibrated(less) {
+    found.outcomes[higher] is :calibrated(more) and less <= more
+  }
+
+  if compute(records, scored) returns found { calibration.order_is_kept(found.rows, lower, higher) }
 }

@@ -91,6 +91,10 @@ fn RunFolder.scores_path(self, fold: Fold) -> Path { "{@path}/fold-{fold}.csv" }
 
 // Returns none if the fold has no scores.
 pub fn RunFolder.read_scores(self, batch: Batch) -> Scores? {
+  claim if succeeds and result is some(found) {
+    every id in batch.ids { found.has(id) }
+  }
+
   path = @scores_path(batch.fold)
   saved = io.read(path) catch io.Error { reason: :missing, .. } { return none }
   scores.parse(saved, batch.ids) catch problem {
