@@ -10,6 +10,15 @@ import ./scores { Scores }
 
 // Returns true if every record is now calibrated, and no fold contradicted its saved scores.
 pub fn score_and_calibrate(folder: RunFolder, batches: [Batch], using: Scorer) -> Bool {
+  // The results are written once, after the last change to the scores.
+  claim before record(_, _, _) { write_results never called }
+  claim if succeeds { write_results returned _ }
+
+  // One fold that gave other scores is enough, whatever the later ones do.
+  claim if succeeds {
+    result == (write_results returned true and not record returned false)
+  }
+
   var is_reproduced = true
   using.run(
     batches,
@@ -69,14 +78,31 @@ fn record(folder: RunFolder, batch: Batch, attempt: Attempt) -> Bool {
 
 // This reads the scores back, so that the results can't depend on which command saved them.
 fn write_results(folder: RunFolder) -> Bool {
-  var scored = Map<Fold, Scores>(), missing = List<Fold>()
-  for batch in folder.dataset.batches {
-    match folder.read_scores(batch) {
-      some(found) => scored[batch.fold] = found
-      none => missing.push(batch.fold)
-    }
+  // The calculation is given the run's records, and just the scores that each fold has saved.
+  claim before results.compute(given, scored) {
+    given == folder.dataset.records
+      and last read_all_scores returned saved
+      and identical(scored, saved)
   }
 
+  // Both files are made from that one calculation.
+  claim before RunFolder.save_results(_, calibrated_csv, reliability_csv) {
+    last results.compute returned found
+      and calibrated_csv == found.to_csv(folder.dataset.records)
+      and last reliability.tally(rows, outcomes, count) returned bins
+      and identical(rows, found.rows)
+      and outcomes == found.outcomes
+      and count == folder.run.bins
+      and reliability_csv == reliability.to_csv(bins)
+  }
+
+  claim if succeeds {
+    RunFolder.save_results returned _
+      and last results.compute returned found
+      and result == found.outcomes.all(outcome => outcome is :calibrated(_))
+  }
+
+  scored = read_all_scores(folder)
   all = folder.dataset.records
   found = results.compute(all, scored)
   bins = reliability.tally(found.rows, found.outcomes, folder.run.bins)
@@ -90,6 +116,7 @@ fn write_results(folder: RunFolder) -> Bool {
     warn("only one fold has scores, so there's nothing to fit its map on")
   }
 
+  missing = folder.dataset.batches.map(batch => batch.fold).filter(fold => not scored.has(fold))
   if not missing.is_empty() {
     warn(
       "missing folds: {missing.map(fold => "{fold}").join(", ")} (`crossfit rerun` tries them again)"
@@ -98,6 +125,38 @@ fn write_results(folder: RunFolder) -> Bool {
 
   Console.print("calibrated {found.calibrated_count()} of {all.size} records")
   found.calibrated_count() == all.size
+}
+
+fn read_all_scores(folder: RunFolder) -> Map<Fold, Scores> {
+  claim if succeeds { results.are_whole_folds(folder.dataset.records, result) }
+
+  // Every fold is read, and what it has is filed under its own number.
+  claim before RunFolder.read_scores(_, batch) {
+    folder.dataset.batches.get(RunFolder.read_scores.calls.size) == batch
+  }
+
+  claim if succeeds {
+    RunFolder.read_scores.calls.size == folder.dataset.batches.size
+      and every RunFolder.read_scores(_, batch) returned found {
+        identical(result.get(batch.fold), found)
+      }
+  }
+
+  claim if succeeds { RunFolder.read_scores never failed }
+
+  var scored = Map<Fold, Scores>()
+  for at, batch in folder.dataset.batches {
+    invariant RunFolder.read_scores.calls.size == at
+    invariant every later in folder.dataset.batches[at..] { not scored.has(later.fold) }
+    invariant every RunFolder.read_scores(_, earlier) returned found {
+      identical(scored.get(earlier.fold), found)
+        and every later in folder.dataset.batches[at..] { later.fold != earlier.fold }
+    }
+
+    if folder.read_scores(batch) is some(found) { scored[batch.fold] = found }
+  }
+
+  scored
 }
 
 // A message may quote an id, so its control characters are escaped.
