@@ -9,6 +9,22 @@ import ./run_folder { RunFile, RunFolder, Unusable }
 import ./runner
 import ./scorer { CommandLine, JobCount, Scorer }
 
+// Scores and results change only through the functions whose claims say when they may.
+claim never uses RunFolder.save_scores except [runner.record]
+claim never uses RunFolder.remove_scores except [runner.record]
+claim never uses RunFolder.save_results except [runner.write_results]
+claim never uses runner.record except [runner.score_and_calibrate]
+
+claim never uses files except [
+  files.read,
+  run_folder.create,
+  io.lock,
+  RunFolder.save_scores,
+  RunFolder.remove_scores,
+  RunFolder.save_results,
+  Scorer.start,
+]
+
 // Calibrates a model's scores, each with a map that was fitted on the other folds.
 data Options {
   jobs: JobCount = 32,  // run at most this many folds at once

@@ -41,6 +41,8 @@ pub Unusable is Shown {
 
 fn unusable(path: Path, reason: Str) -> Unusable { Unusable { name: path.text(), reason } }
 
+fn run_path(folder: Path) -> Path { "{folder}/run.json" }
+
 // Starts a run in a new or empty folder. `dataset` is what `records_text` holds.
 pub fn create(
   path: Path,
@@ -48,9 +50,18 @@ pub fn create(
   records_text: Str,
   take dataset: Dataset,
 ) -> RunFolder {
+  // Nothing is saved until the folder is locked, and then found to hold no run.
+  claim before io.exists(_) { io.lock returned _ }
+  claim before io.save(_, _, _) {
+    any io.exists(checked) returned is_there { checked == run_path(path) and not is_there }
+  }
+
+  // The run exists once run.json does, so that comes last.
+  claim before io.save_new(_, _) { io.save returned _ }
+
   io.make_folders(path)
   lock = io.lock("{path}/")
-  if io.exists("{path}/run.json") { fail unusable(path, "it already holds a run") }
+  if io.exists(run_path(path)) { fail unusable(path, "it already holds a run") }
 
   // A start that was interrupted may have left these same records, and hidden temporary files.
   for name in io.list_names(path) {
@@ -59,17 +70,15 @@ pub fn create(
     if not is_harmless { fail unusable(path, "it isn't empty") }
   }
 
-  // The run exists once run.json does, so that comes last.
   io.save("{path}/records.csv", records_text)
-  io.save_new("{path}/run.json", json.pretty(json.encode(run)) + "\n")
+  io.save_new(run_path(path), json.pretty(json.encode(run)) + "\n")
   RunFolder { path, run, dataset, _lock: lock }
 }
 
 pub fn open(path: Path) -> RunFolder {
   lock = io.lock("{path}/")
-  run_path: Path = "{path}/run.json"
-  run = json.decode_saved<RunFile>(io.read(run_path)) catch json.Error(problem) {
-    fail unusable(run_path, "{problem}")
+  run = json.decode_saved<RunFile>(io.read(run_path(path))) catch json.Error(problem) {
+    fail unusable(run_path(path), "{problem}")
   }
 
   records_path: Path = "{path}/records.csv"
@@ -89,6 +98,15 @@ pub fn RunFolder.log_path(self, fold: Fold) -> Path { "{@path}/fold-{fold}.log" 
 
 fn RunFolder.scores_path(self, fold: Fold) -> Path { "{@path}/fold-{fold}.csv" }
 
+fn RunFolder.calibrated_path(self) -> Path { "{@path}/calibrated.csv" }
+
+fn RunFolder.reliability_path(self) -> Path { "{@path}/reliability.csv" }
+
+// A removal that isn't durable could be undone by a power cut.
+pub spec fn is_removed(file: Path) -> Bool {
+  any io.remove(path, is_durable) returned _ { path == file and is_durable }
+}
+
 // Returns none if the fold has no scores.
 pub fn RunFolder.read_scores(self, batch: Batch) -> Scores? {
   claim if succeeds and result is some(found) {
@@ -103,22 +121,42 @@ pub fn RunFolder.read_scores(self, batch: Batch) -> Scores? {
 }
 
 pub fn RunFolder.save_scores(self, batch: Batch, found: Scores) {
+  // The results go first, and the scores are on disk before any are worked out from them.
+  claim before io.save(path, _, is_durable) {
+    path == @scores_path(batch.fold) and is_durable and RunFolder.remove_results returned _
+  }
+
+  claim if succeeds { io.save returned _ }
+
   @remove_results()
   io.save(@scores_path(batch.fold), scores.to_csv(found, batch.ids))
 }
 
 pub fn RunFolder.remove_scores(self, batch: Batch) {
+  // The results go first, and nothing else is removed.
+  claim before io.remove(path, _) {
+    path == @calibrated_path()
+      or path == @reliability_path()
+      or (path == @scores_path(batch.fold) and RunFolder.remove_results returned _)
+  }
+
+  claim if succeeds { is_removed(@scores_path(batch.fold)) }
+
   @remove_results()
   io.remove(@scores_path(batch.fold))
 }
 
 // This comes before any change to the scores, so that a crash can't leave stale results.
 fn RunFolder.remove_results(self) {
-  io.remove("{@path}/calibrated.csv")
-  io.remove("{@path}/reliability.csv")
+  claim if succeeds {
+    is_removed(@calibrated_path()) and is_removed(@reliability_path())
+  }
+
+  io.remove(@calibrated_path())
+  io.remove(@reliability_path())
 }
 
 pub fn RunFolder.save_results(self, calibrated_csv: Str, reliability_csv: Str) {
-  io.save("{@path}/calibrated.csv", calibrated_csv)
-  io.save("{@path}/reliability.csv", reliability_csv)
+  io.save(@calibrated_path(), calibrated_csv)
+  io.save(@reliability_path(), reliability_csv)
 }
