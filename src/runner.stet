@@ -10,7 +10,14 @@ import ./scores { Scores }
 
 // Returns true if every record is now calibrated, and no fold contradicted its saved scores.
 pub fn score_and_calibrate(folder: RunFolder, batches: [Batch], using: Scorer) -> Bool {
-  // The results are written once, after the last change to the scores.
+  // What's recorded for a fold is the verdict on a child, judged against that fold's ids.
+  claim before record(_, batch, attempt) {
+    last scorer.judge(_, _, ids) returned verdict
+      and ids == batch.ids
+      and identical(attempt, verdict)
+  }
+
+  // The results are written after the last change to the scores.
   claim before record(_, _, _) { write_results never called }
   claim if succeeds { write_results returned _ }
 

@@ -101,6 +101,13 @@ fn judge(ending: exec.RunResult, output: [u8], ids: [Text]) -> Attempt {
     ending.status == :exited(0) and ending.complete and every id in ids { found.has(id) }
   }
 
+  // A child that did all that's asked isn't refused, and its scores are the ones that it printed.
+  claim if ending.status == :exited(0)
+      and ending.complete
+      and scores.parse(output, ids) returns printed {
+    result is :scored(found) and identical(found, printed)
+  }
+
   if ending.status != :exited(0) { return :failed(:ended(ending.status)) }
   if not ending.complete { return :failed(:left_running) }
   found = scores.parse(output, ids) catch problem { return :failed(:bad_output(problem)) }

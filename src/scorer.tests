@@ -69,3 +69,19 @@ test "a command that can't start fails its fold" {
   Exec.register("score", Script { runnable: false })
   expect attempts([batch(1, "a")]) == ["fold 1 at 0: the command isn't a program that can be run"]
 }
+
+test "output that arrives in pieces, among other children's, goes to its own fold" {
+  for (id, delay) in [("a", 1s), ("b", 2s)] {
+    Exec.register_once("score", Script {
+      steps: [
+        :stdout("id,score\n{id},"),
+        :sleep(delay),
+        :stdout("{delay.seconds()}"),
+        :sleep(5s),
+        :stdout(".5"),
+      ],
+    })
+  }
+
+  expect attempts([batch(1, "a"), batch(2, "b")]) == ["fold 1 at 6: [1.5]", "fold 2 at 7: [2.5]"]
+}

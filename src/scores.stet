@@ -33,6 +33,10 @@ pub fn parse(bytes: [u8], ids: [Text]) -> Scores {
     every id in ids { result.has(id) }
   }
 
+  claim if succeeds {
+    every id, _ in result { ids.has(id) }
+  }
+
   text = bytes.utf8() else fail InvalidScores.not_utf8
   scores = read_rows(text, Set.of(ids)) catch csv.ParseError(problem) {
     fail InvalidScores.not_csv(problem)
