@@ -322,3 +322,123 @@ test "two reruns at once act as if one ran after the other" with scenarios {
 test "of two runs that start in one folder at once, only one does" with scenarios {
   with_tool(() => check_concurrent(start, start.replace("--bins 2", "--bins 3")))
 }
+
+test "a fold with no records isn't scored, and isn't missing" with scenarios {
+  with_tool(() => {
+    write_file("in.csv", input.replace("g,1,1\n", ""))
+    expect run_command(start) == CommandResult { stdout: "calibrated 4 of 4 records\n" }
+    expect run_command(each("rerun out", "rerun out 2"))
+      == CommandResult { stdout: "calibrated 4 of 4 records\n" }
+    expect Exec.calls.size == 2
+    expect read_file("out/calibrated.csv")
+      == calibrated_without_fold_2.replace("g,2,1,,,missing\n", "")
+  })
+}
+
+test "a folder that an earlier version wrote can be finished" with scenarios {
+  with_tool(() => {
+    write_file(
+      "out/run.json",
+      `{"key": "00000000000000000000000000000000", "folds": 3, "bins": 2, "command": ["model", "-v"], "records_sha256": "2515ad369569805d9e29629a402933a6375f643fd3b7e114098d02eb5f45c749"}`,
+    )
+    write_file("out/records.csv", input)
+    write_file("out/fold-1.csv", "id,score\na,1\nd,0\n")
+    write_file("out/fold-3.csv", "id,score\nb,1\nc,0\n")
+    expect run_command("rerun out") == complete
+    expect Exec.calls == [["model", "-v"]]
+    expect_complete_results()
+  })
+}
+
+// Returns the cells of calibrated.csv, without its header.
+fn calibrated_rows(folder: Str) -> List<List<Text>> {
+  text = read_file("{folder}/calibrated.csv") else panic("the run wrote results")
+  text.lines()[1..].map(line => line.split(',').map(cell => "{cell}"))
+}
+
+// Starts a run on records that are numbered from 0, each with this score and label.
+fn run_on(folder: Str, drawn: [(i8, Bool)]) -> List<List<Text>> {
+  var text = "id,x,label\n"
+  for id, (score, is_positive) in drawn {
+    text.add("{id},{score},{if is_positive { 1 } else { 0 }}\n")
+  }
+
+  write_file("in.csv", text)
+  expect run_command(start.replace(" out ", " {folder} ")).exit_code == 0
+  calibrated_rows(folder)
+}
+
+test "a record's line in the results doesn't depend on the rest of its fold" (
+  first: [(i8, Bool); 12],
+  second: [(i8, Bool); 12],
+  chosen: u8,
+) with scenarios {
+  with_tool(() => {
+    before = run_on("before", first)
+    at = Int(chosen) % first.size
+    var changed = first
+    for i, row in before {
+      if row[1] == before[at][1] { changed[i] = second[i] }
+    }
+
+    changed[at] = (first[at].0, not first[at].1)
+    after = run_on("after", changed)
+    expect after[at][3..] == before[at][3..]
+    expect after[at][3] == "{first[at].0}" and after[at][5] == "calibrated"
+  })
+}
+
+// Each array has an item for each of the three folds.
+data Rerun { named: [Bool; 3], broken: [Bool; 3], drifting: [Bool; 3], deleted: [Bool; 3] }
+type Reruns = List<Rerun> where it.size <= 4
+type Saved = nothing | plain | drifted
+
+// Lists the words of the folds that are chosen.
+fn words_for(words: [Str; 3], is_chosen: fn(Int) -> Bool) -> Text {
+  [0, 1, 2].filter(at => is_chosen(at)).map(at => words[at]).join(" ")
+}
+
+fn set_model(is_broken: fn(Int) -> Bool, is_drifting: fn(Int) -> Bool) {
+  write_file("broken", words_for(["1", "2", "3"], is_broken))
+  write_file("drift", words_for(["d", "g", "b"], is_drifting))
+}
+
+test "after any reruns, the results are those of one run that got the same scores" (reruns: Reruns)
+    with scenarios {
+  with_tool(() => {
+    expect run_command(start) == complete
+    var saved = [Saved.plain; 3]
+    for number, rerun in reruns {
+      var children = Exec.calls.size, is_contradicted = false
+      for at in 0..3 {
+        if rerun.deleted[at] {
+          remove_file("out/fold-{at + 1}.csv")
+          saved[at] = :nothing
+        }
+
+        is_scored = if rerun.named.has(true) { rerun.named[at] } else { saved[at] == :nothing }
+        if not is_scored { continue }
+        children += 1
+        printed: Saved = if rerun.drifting[at] { :drifted } else { :plain }
+        if rerun.broken[at] {
+          saved[at] = :nothing
+        } else if saved[at] == :nothing {
+          saved[at] = printed
+        } else if saved[at] != printed {
+          is_contradicted = true
+        }
+      }
+
+      set_model(at => rerun.broken[at], at => rerun.drifting[at])
+      result = run_command("rerun out {words_for(["1", "2", "3"], at => rerun.named[at])}".trim())
+      expect result.exit_code == if is_contradicted or saved.has(:nothing) { 1 } else { 0 }
+      expect Exec.calls.size == children
+
+      set_model(at => saved[at] == :nothing, at => saved[at] == :drifted)
+      expect run_command(start.replace(" out ", " fresh{number} ")).stdout == result.stdout
+      for name in ["calibrated", "reliability", "fold-1", "fold-2", "fold-3"] {
+        expect read_file("out/{name}.csv") == read_file("fresh{number}/{name}.csv")
+      }
+    }
+  })
+}
