@@ -11,6 +11,13 @@ test "the fold is SipHash-2-4 of the id, modulo the count, plus one" {
   expect split(reference_key, count).fold_of("\u{0}") == 0x74f839c593dc67fd % count + 1
 }
 
+test "every byte of an id is hashed, as it's written" {
+  // These folds come from a separate implementation of SipHash-2-4.
+  many = split(reference_key, 1_000_000_007)
+  expect many.fold_of(" Zo\u{eb}, No. 7 ") == 719_430_160
+  expect many.fold_of("x".repeat(1000)) == 846_113_323
+}
+
 test "consecutive ids spread evenly over the folds" {
   five = split(reference_key, 5)
   var sizes = [0; 5]

@@ -93,10 +93,12 @@ test "a failed fold's records are missing, and the others are calibrated without
 
 test "nothing is calibrated unless two folds have scores" with scenarios {
   with_tool(() => {
-    write_file("broken", each("1 3", "1 2 3"))
+    broken = each("1 3", "1 2 3")
+    write_file("broken", broken)
     result = run_command(start)
     expect (result.exit_code, result.stdout) == (1, "calibrated 0 of 5 records\n")
     expect read_file("out/calibrated.csv")?.contains(",calibrated") == false
+    expect result.stderr.contains("only one fold has scores") == (broken == "1 3")
   })
 }
 
@@ -114,8 +116,36 @@ test "a run never overwrites another run, or other files" with scenarios {
     expect run_command("run in.csv out -- model") == refusal("out: it already holds a run")
     expect read_file("out/calibrated.csv") == calibrated
 
-    write_file("mine/{each("records.csv", "calibrated.csv")}", "my own")
+    name = each("records.csv", "calibrated.csv", "fold-1.csv", "fold-1.log", "notes.txt")
+    write_file("mine/{name}", "my own")
     expect run_command("run in.csv mine -- model") == refusal("mine: it isn't empty")
+    expect read_file("mine/{name}") == "my own"
+  })
+}
+
+test "a run may start beside hidden files, and its own records" with scenarios {
+  with_tool(() => {
+    write_file("out/.gitignore", "*")
+    write_file("out/records.csv", input)
+    expect run_command(start) == complete
+    expect read_file("out/.gitignore") == "*"
+  })
+}
+
+test "by default there are 5 folds and 10 bins, and 32 folds run at once" with scenarios {
+  with_tool(() => {
+    write_file("in.csv", "id,x,label\n" + List.filled_by(300, n => "{n},0,{n % 2}\n").join(""))
+    expect run_command("run in.csv out --key {key} -- model").exit_code == 0
+    expect Exec.calls.size == 5
+    expect read_file("out/reliability.csv")?.lines().size == 11
+
+    (count, rounds) = each((32, 1), (33, 2))
+    write_file("slow", List.filled_by(count, n => "{n + 1}").join(" "))
+    begun = Clock.monotonic()
+    expect run_command("run in.csv many --folds {count} --key {key} -- model").exit_code == 0
+
+    // Saving this many folds takes the simulated disk a second as well.
+    expect (Clock.monotonic() - begun).seconds() / 10 == rounds
   })
 }
 

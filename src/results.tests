@@ -20,6 +20,20 @@ test "each record has a line, in the order of the input" {
   expect results.flat_folds == [1, 2]
 }
 
+test "a missing fold isn't reported as flat" {
+  var scored = Map<Fold, Scores>()
+  scored[3] = Map.of_pairs([("b", 0.25)])
+  expect compute(three, scored).flat_folds.is_empty()
+}
+
+test "a score is written in full" (score: F64) {
+  if not score.is_finite() { return }
+  var scored = Map<Fold, Scores>()
+  scored[3] = Map.of_pairs([("b", score)])
+  written = compute(three, scored).to_csv(three)
+  expect written.lines()[2].split(',').list()[3].to_float() == score
+}
+
 test "a score with nothing to fit on is shown, but has no probability" {
   var scored = Map<Fold, Scores>()
   scored[3] = Map.of_pairs([("b", 0.25)])

@@ -59,6 +59,9 @@ expect_failed_fold 'sleep 60' 'the command ran out of time'
 expect_failed_fold 'sleep 60 & true' 'the command left a process running'
 expect_failed_fold 'echo stranger,1' "the command's output is invalid"
 
+# A helper that's nearly done when the command exits gets time to finish.
+expect_exit 0 "$PROGRAM" run in.csv helped -- sh -c "$model; sleep 0.2 & true"
+
 expect_exit 1 "$PROGRAM" run in.csv absent -- ./no-such-model
 expect_text err "fold 1 failed: the command wasn't found"
 
