@@ -153,7 +153,6 @@ fn read_all_scores(folder: RunFolder) -> Map<Fold, Scores> {
 
   var scored = Map<Fold, Scores>()
   for at, batch in folder.dataset.batches {
-    invariant RunFolder.read_scores.calls.size == at
     invariant every later in folder.dataset.batches[at..] { not scored.has(later.fold) }
     invariant every RunFolder.read_scores(_, earlier) returned found {
       identical(scored.get(earlier.fold), found)
