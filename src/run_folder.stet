@@ -58,6 +58,7 @@ pub fn create(
 
   // The run exists once run.json does, so that comes last.
   claim before io.save_new(_, _) { io.save returned _ }
+  claim never uses files except [files.read, io.make_folders, io.lock, io.save, io.save_new]
 
   io.make_folders(path)
   lock = io.lock("{path}/")
@@ -127,6 +128,7 @@ pub fn RunFolder.save_scores(self, batch: Batch, found: Scores) {
   }
 
   claim if succeeds { io.save returned _ }
+  claim never uses files except [io.save, RunFolder.remove_results]
 
   @remove_results()
   io.save(@scores_path(batch.fold), scores.to_csv(found, batch.ids))
@@ -141,6 +143,7 @@ pub fn RunFolder.remove_scores(self, batch: Batch) {
   }
 
   claim if succeeds { is_removed(@scores_path(batch.fold)) }
+  claim never uses files except [io.remove]
 
   @remove_results()
   io.remove(@scores_path(batch.fold))

@@ -101,11 +101,12 @@ fn judge(ending: exec.RunResult, output: [u8], ids: [Text]) -> Attempt {
     ending.status == :exited(0) and ending.complete and every id in ids { found.has(id) }
   }
 
-  // A child that did all that's asked isn't refused, and its scores are the ones that it printed.
-  claim if ending.status == :exited(0)
-      and ending.complete
-      and scores.parse(output, ids) returns printed {
-    result is :scored(found) and identical(found, printed)
+  // The scores are those that were read from its output, and none is ever filled in.
+  claim if result is :scored(found) { identical(found, scores.parse(output, ids)) }
+
+  // A child that did all that's asked isn't refused.
+  claim if ending.status == :exited(0) and ending.complete and scores.parse(output, ids) returns _ {
+    result is :scored(_)
   }
 
   if ending.status != :exited(0) { return :failed(:ended(ending.status)) }
