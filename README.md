@@ -33,17 +33,25 @@ Build it with `stet release -o out/crossfit`, and put out/ on your PATH. In this
 It exits with 0 if every record is calibrated, with 1 if some aren't or a rerun gave other scores than before, and with 2 for bad arguments, bad input or a file error.
 
 ## What's proved
-These hold for every calculation that finishes.
-- A record's probability doesn't depend on its own label, or on any other label or score in its fold.
-- Within a fold, a higher score never gets a lower probability, even with rounding. Every probability is between 0 and 1.
-- A child's scores are accepted only if it exited with 0 and scored every record of its fold. After a failed attempt nothing is saved, and the fold's earlier scores are removed. Scores are only saved for a fold that was just found to have none.
-- The records marked missing are exactly those of the folds with no scores. The rest are calibrated, provided that another fold has scores.
-- A record's fold is worked out from only its id, the key and the number of folds.
-- The reliability table's counts add up to the number of calibrated records, and the bin that's chosen for a probability has edges that contain it.
+These hold for every calculation that finishes. Each says where its proof stops.
+- **A record's own fold is unseen.** Its probability doesn't depend on its own label, or on any other label or saved score in its fold. That's proved from the records and scores as they were read, up to the probability that's handed to the CSV writer.
+- **Order is kept.** Within a fold, a higher saved score never gets a lower probability, even with rounding. Every probability is between 0 and 1. A flat curve would meet this too, and how well the curve fits is only tested.
+- **Folds.** A record's fold is worked out from only its id, the key and the number of folds. No two records have the same id, and each is listed in its own fold's batch and in no other. The hash itself, and the text that a batch sends to the command, are only tested.
+- **A child's scores** are accepted just when it exited with 0, its output is complete, and that output can be read as scores. They're then the ones that were read, with one for each record of its fold and no others. Collecting each child's output and exit status is only tested.
+- **Saved scores.** After a failed attempt nothing is saved, and that fold's earlier scores are removed. Nothing else removes any. An attempt's scores are saved just when its fold was found to have none. If it had some, and any record's score differs, the command counts as failed. Printing the warning and the exit code are only tested.
+- **Missing records.** The results are worked out after the last attempt, from what's read back for every fold. The records marked missing are exactly those of the folds with no scores. The rest are calibrated, provided that another fold has scores.
+- **The reliability table.** Each bin's records, positives and total probability are those of exactly the calibrated records between its edges, so each is counted once. Printing the edges, means and rates is only tested.
+- **The order of writes.** Both files of results are durably removed before any fold's scores change. A new run saves nothing until it has taken the lock and found no run.json. What a crash then leaves on the disk is only tested.
+- **Options.** `run` and `rerun` both give the scorer the run's command, and their own `--jobs` and `--timeout`. That it keeps to those limits is only tested.
+
+## What's checked at run time
+- That a rerun's new scores equal the fold's saved ones, since nothing makes your command repeatable.
+- That records.csv hasn't changed since the run began, and that each fold-N.csv has one finite score for each of its records. A score that was edited by hand isn't noticed until that fold is rerun.
 
 ## What's only tested
+Besides the parts that are named above:
 - That the fit is the best curve that doesn't decrease. It's compared with a slow model, and with a million records whose true probabilities are known, which take about 4 s and 260 MB.
-- That a rerun gives byte-identical results. A rerun also checks at run time that a fold's new scores equal its saved ones, and that records.csv hasn't changed.
+- That a rerun keeps the folds, scores just the ones asked for, and gives byte-identical results. Generated series of reruns, with failures, changed scores and deleted files, are compared with fresh runs.
 - That folds follow SipHash-2-4, and that the children run in parallel and see no labels.
-- Reading and writing the files, and the table's positives, means and rates.
-- That a run can be finished after a kill, a power cut or a disk failure, with no stale results meanwhile, and that two commands on one folder take turns.
+- Reading and writing the files, and that a fold's log holds only its latest attempt.
+- That a run can be finished after a kill, a power cut or a disk failure, with no stale results meanwhile, that `run` refuses a folder with other files in it, and that two commands on one folder take turns.
