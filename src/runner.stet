@@ -20,11 +20,19 @@ pub fn score_and_calibrate(folder: RunFolder, batches: [Batch], using: Scorer) -
   // The results are written after the last change to the scores.
   claim before record(_, _, _) { write_results never called }
   claim if succeeds { write_results returned _ }
-
-  // One fold that gave other scores is enough, whatever the later ones do.
   claim if succeeds {
-    result == (write_results returned true and not record returned false)
+    result == (score returned true and write_results returned true)
   }
+
+  is_reproduced = score(folder, batches, using)
+  is_complete = write_results(folder)
+  is_complete and is_reproduced
+}
+
+// Returns true if no fold contradicted its saved scores.
+fn score(folder: RunFolder, batches: [Batch], using: Scorer) -> Bool {
+  // One fold that gave other scores is enough, whatever the later ones do.
+  claim if succeeds { result == not record returned false }
 
   var is_reproduced = true
   using.run(
@@ -35,8 +43,7 @@ pub fn score_and_calibrate(folder: RunFolder, batches: [Batch], using: Scorer) -
     },
   )
 
-  is_complete = write_results(folder)
-  is_complete and is_reproduced
+  is_reproduced
 }
 
 // Returns false if the fold already has other scores than this attempt's.
