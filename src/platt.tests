@@ -49,6 +49,14 @@ test "rounding error isn't taken for a slope" {
   expect fitted(repeated(0.0, 0, 2) + repeated(-1.0, 0, 1)).is_flat()
 }
 
+test "one far score doesn't end the fit early" {
+  bulk = repeated(0.0, 40_000, 160_000) + repeated(1.0, 160_000, 40_000)
+  curve = fitted(bulk + repeated(6e9, 1, 0))
+
+  // The far score is half as far out as one that flattens the curve, so half of 0.6 is left.
+  expect F64(curve.probability(1.0) - curve.probability(0.0)).is_near(0.3, 1e-4)
+}
+
 // Finds where a rising function crosses 0.
 fn crossing(from: F64, to: F64, f: fn(F64) -> F64) -> F64 {
   var low = from, high = to
