@@ -70,36 +70,72 @@ fn crossing(from: F64, to: F64, f: fn(F64) -> F64) -> F64 {
 
 fn logistic(x: F64) -> F64 { 1.0 / (1.0 + (-x).exp()) }
 
-// A slow model of the fit for small whole scores. It solves the likelihood's equations by
-// bisection, and returns each sample's probability.
-fn model_probabilities(samples: [Sample]) -> List<F64> {
+// Samples that are all the same.
+data Group { sample: Sample, size: Size }
+
+fn groups_of(pairs: [(i8, Bool)], size: Size) -> List<Group> {
+  pairs.map(((score, is_positive)) => Group {
+    sample: Sample { score: F64(score), is_positive },
+    size,
+  })
+}
+
+// A slow model of the fit for whole scores, most of them small. It solves the likelihood's
+// equations by bisection, and returns each group's probability.
+fn model_probabilities(groups: [Group]) -> List<F64> {
   slope = crossing(0.0, 20.0, guess => {
-    intercept = model_intercept(samples, guess)
-    samples.sum(sample => sample.score * model_error(samples, sample, intercept, guess))
+    intercept = model_intercept(groups, guess)
+    groups.sum(group => group.sample.score * model_error(groups, group, intercept, guess))
   })
 
-  intercept = model_intercept(samples, slope)
-  samples.map(sample => logistic(intercept + slope * sample.score))
+  intercept = model_intercept(groups, slope)
+  groups.map(group => logistic(intercept + slope * group.sample.score))
 }
 
-fn model_intercept(samples: [Sample], slope: F64) -> F64 {
-  crossing(-3000.0, 3000.0, guess => samples.sum(one => model_error(samples, one, guess, slope)))
+fn model_intercept(groups: [Group], slope: F64) -> F64 {
+  crossing(-3000.0, 3000.0, guess => groups.sum(one => model_error(groups, one, guess, slope)))
 }
 
-fn model_error(samples: [Sample], sample: Sample, intercept: F64, slope: F64) -> F64 {
-  alike = F64(samples.count(other => other.is_positive == sample.is_positive))
-  target = (if sample.is_positive { alike + 1.0 } else { 1.0 }) / (alike + 2.0)
-  logistic(intercept + slope * sample.score) - target
+fn model_error(groups: [Group], group: Group, intercept: F64, slope: F64) -> F64 {
+  alike = count_labeled(groups, group.sample.is_positive)
+  target = (if group.sample.is_positive { alike + 1.0 } else { 1.0 }) / (alike + 2.0)
+  F64(group.size) * (logistic(intercept + slope * group.sample.score) - target)
+}
+
+fn count_labeled(groups: [Group], label: Bool) -> F64 {
+  groups.sum(group => if group.sample.is_positive == label { F64(group.size) } else { 0.0 })
+}
+
+fn expect_model_fit(groups: [Group]) {
+  curve = fitted(groups.flat_map(group => List.filled(group.size, group.sample)))
+  for at, expected in model_probabilities(groups) {
+    expect (F64(curve.probability(groups[at].sample.score)) - expected).abs() <= 0.51e-6
+  }
 }
 
 type FewPairs = List<(i8, Bool)> where 1 <= it.size <= 12
 
-test "the fit matches a slow model" (pairs: FewPairs) {
-  samples = pairs.map(((score, is_positive)) => Sample { score: F64(score), is_positive })
-  curve = fitted(samples)
-  for at, expected in model_probabilities(samples) {
-    expect (F64(curve.probability(samples[at].score)) - expected).abs() <= 0.51e-6
-  }
+test "the fit matches a slow model" (pairs: FewPairs) { expect_model_fit(groups_of(pairs, 1)) }
+
+// The loss is at its most level where a far score only just fails to flatten the curve. So the far
+// score is drawn on both sides of that point, from very near it to a long way off.
+test "the fit matches the model, wherever a far score is" (
+  pairs: FewPairs,
+  nearness: u8,
+  is_beyond: Bool,
+  is_positive: Bool,
+) {
+  bulk = groups_of(pairs, 500)
+  alike = count_labeled(bulk, is_positive)
+  share = alike / F64(500 * bulk.size)
+  pull = bulk.sum(group => {
+    is_alike = group.sample.is_positive == is_positive
+    500.0 * group.sample.score * (if is_alike { 1.0 - share } else { -share })
+  })
+
+  ratio = 1.0 + F64(2).powi(6 - Int(nearness % 24))
+  score = (pull * alike * (if is_beyond { ratio } else { 1.0 / ratio })).round()
+  expect_model_fit(bulk + [Group { sample: Sample { score, is_positive }, size: 1 }])
 }
 
 test "any finite scores give a curve that's right on average" (pairs: List<(F64, Bool)>) {
@@ -108,13 +144,11 @@ test "any finite scores give a curve that's right on average" (pairs: List<(F64,
     .map(((score, is_positive)) => Sample { score, is_positive })
   curve = fit(samples) else return
 
-  error = samples.sum(
-    sample => model_error(
-      samples,
-      Sample { ..sample, score: curve.axis.position(sample.score) },
-      curve.intercept,
-      curve.slope,
-    )
-  )
+  placed = samples.map(sample => Group {
+    sample: Sample { ..sample, score: curve.axis.position(sample.score) },
+    size: 1,
+  })
+
+  error = placed.sum(group => model_error(placed, group, curve.intercept, curve.slope))
   expect error.abs() <= 1e-6
 }
