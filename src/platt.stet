@@ -10,8 +10,10 @@ data Point { position: F64, target: F64 }
 // The intercept and the slope.
 type Line = [F64; 2]
 
-// The fit ends when a step would reduce the loss by less than this share of it.
-const tolerance = 1e-10
+// The fit ends when a step would reduce the loss by less than this for each sample. It has to be
+// tiny: while one far score dominates the Hessian, steps gain as little as 1 / n² for each of n
+// samples, though the best curve is still a long way off.
+const tolerance = 1e-18
 
 // Rounding leaves a trace of a slope where there is none. One this small changes no sample's
 // probability by a millionth.
@@ -77,16 +79,21 @@ fn softplus<T: Elementary>(x: T) -> T {
 
 // Each round lowers the loss or is the last.
 fn minimize_loss(points: [Point], start: Line) -> Line {
+  least_gain = tolerance * F64(points.size)
   var line = start
   loop {
     step = newton_step(points, line)
-    if step.gain <= tolerance * step.loss { return moved(line, step.direction, 1.0) }
-    line = backtrack(points, line, step) else return line
+    if step.gain <= least_gain { return moved(line, step.direction, 1.0) }
+    next = backtrack(points, line, step, least_gain) else return line
+
+    // A step can be too small to change a large intercept or slope.
+    if next == line { return line }
+    line = next
   }
 }
 
-// `loss` is that at the step's start, and `gain` is how fast it falls along `direction`.
-data Step { loss: F64, direction: Line, gain: F64 }
+// `gain` is how fast the loss falls along `direction`, at the step's start.
+data Step { direction: Line, gain: F64 }
 
 fn newton_step(points: [Point], line: Line) -> Step {
   here = loss(points, Dual.variables(Dual.variables(line)))
@@ -98,20 +105,31 @@ fn newton_step(points: [Point], line: Line) -> Step {
   h01 = here.d[0].d[1]
   determinant = h00 * h11 - h01 * h01
   direction = [(h01 * g1 - h11 * g0) / determinant, (h01 * g0 - h00 * g1) / determinant]
-  Step { loss: here.real(), direction, gain: -(g0 * direction[0] + g1 * direction[1]) }
+  Step { direction, gain: -(g0 * direction[0] + g1 * direction[1]) }
 }
 
 // A whole step can overshoot, so this halves it until the loss falls by enough (Armijo's rule).
 // Returns none if no part of it helps.
-fn backtrack(points: [Point], line: Line, step: Step) -> Line? {
-  var share = 1.0
-  while share * step.gain > F64.epsilon() * step.loss {
-    candidate = moved(line, step.direction, share)
-    if loss(points, candidate) < step.loss - 1e-4 * share * step.gain { return candidate }
+//
+// Comparing two losses would lose a small fall in their rounding. But the loss is convex, so over
+// each half of the step it falls at least as fast as it does at that half's end.
+fn backtrack(points: [Point], line: Line, step: Step, least_gain: F64) -> Line? {
+  var share = 1.0, at_end = gain_at(points, line, step.direction, share)
+  while share * step.gain > least_gain {
+    halfway = gain_at(points, line, step.direction, share / 2.0)
+    if (halfway + at_end) / 2.0 > 1e-4 * step.gain { return moved(line, step.direction, share) }
     share /= 2.0
+    at_end = halfway
   }
 
   none
+}
+
+// How fast the loss falls along `direction`, after this share of it.
+fn gain_at(points: [Point], line: Line, direction: Line, share: F64) -> F64 {
+  reached = moved(line, direction, share)
+  along = [Dual { v: reached[0], d: [direction[0]] }, Dual { v: reached[1], d: [direction[1]] }]
+  -loss(points, along).d[0]
 }
 
 fn moved(line: Line, direction: Line, share: F64) -> Line {
