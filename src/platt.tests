@@ -152,3 +152,27 @@ test "any finite scores give a curve that's right on average" (pairs: List<(F64,
   error = placed.sum(group => model_error(placed, group, curve.intercept, curve.slope))
   expect error.abs() <= 1e-6
 }
+
+// Any curve is the best one for points whose targets are on it. Such points can pose the problems
+// of millions of records: a step that overshoots until some points have no say in the Hessian, and
+// a curve whose whole rise is in a tiny part of the axis, far from its center.
+test "the fit finds a known curve from any start, wherever it rises" (
+  start: (i16, i16),
+  place: i8,
+  narrowness: u8,
+  rise: u8,
+  has_far_point: Bool,
+) {
+  middle = F64(place) / 256.0
+  width = F64(2).powi(-1 - Int(narrowness % 28))
+  slope = (1.0 + F64(rise) / 32.0) / width
+  var positions: List<F64> = [middle - width, middle + width]
+  if has_far_point { positions.push(-1.0) }
+  points =
+    positions.map(position => Point { position, target: logistic(slope * (position - middle)) })
+
+  found = minimize_loss(points, [F64(start.0), F64(start.1)])
+  for point in points {
+    expect (logistic(found[0] + found[1] * point.position) - point.target).abs() <= 1e-7
+  }
+}
