@@ -15,6 +15,12 @@ type Line = [F64; 2]
 // samples, though the best curve is still a long way off.
 const tolerance = 1e-18
 
+// This limits a step's length, as a multiple of the line's that it starts from.
+const max_growth = 4.0
+
+// Points where the curve is all but 0 or 1 add nothing to the Hessian, which may leave it singular.
+const least_curvature = 1e-100
+
 // Rounding leaves a trace of a slope where there is none. One this small changes no sample's
 // probability by a millionth.
 const negligible_slope = 1e-9
@@ -79,43 +85,65 @@ fn softplus<T: Elementary>(x: T) -> T {
 
 // Each round lowers the loss or is the last.
 fn minimize_loss(points: [Point], start: Line) -> Line {
-  least_gain = tolerance * F64(points.size)
   var line = start
   loop {
     step = newton_step(points, line)
-    if step.gain <= least_gain { return moved(line, step.direction, 1.0) }
-    next = backtrack(points, line, step, least_gain) else return line
-
-    // A step can be too small to change a large intercept or slope.
-    if next == line { return line }
-    line = next
+    least = least_gain(F64(points.size), line)
+    if step.gain <= least { return moved(line, step.direction, 1.0) }
+    line = backtrack(points, line, step, least) else return line
   }
+}
+
+// Rounding alone can look like a gain, more so with many points or a large intercept. A fit that
+// chased it might never end.
+fn least_gain(count: F64, line: Line) -> F64 {
+  rounding = F64.epsilon() * (count + line[0].abs())
+  count * max(tolerance, rounding * rounding)
 }
 
 // `gain` is how fast the loss falls along `direction`, at the step's start.
 data Step { direction: Line, gain: F64 }
 
-fn newton_step(points: [Point], line: Line) -> Step {
-  here = loss(points, Dual.variables(Dual.variables(line)))
-  [g0, g1] = here.v.d
-
-  // A slightly heavier diagonal keeps rounding from making the Hessian singular.
-  h00 = here.d[0].d[0] * (1.0 + 1e-12)
-  h11 = here.d[1].d[1] * (1.0 + 1e-12)
-  h01 = here.d[0].d[1]
-  determinant = h00 * h11 - h01 * h01
-  direction = [(h01 * g1 - h11 * g0) / determinant, (h01 * g0 - h00 * g1) / determinant]
-  Step { direction, gain: -(g0 * direction[0] + g1 * direction[1]) }
+// The loss's derivatives, for raising the line and for tilting it about `pivot`.
+fn derivatives(points: [Point], line: Line, pivot: F64) -> Dual<Dual<F64, 2>, 2> {
+  [lift, tilt] = Dual.variables(Dual.variables([0.0, 0.0]))
+  loss(points, [lift - tilt * pivot + line[0], tilt + line[1]])
 }
+
+fn newton_step(points: [Point], line: Line) -> Step {
+  var pivot = 0.0, here = derivatives(points, line, pivot)
+
+  // If the curve rises far from the pivot, a lift and a tilt are too alike for floats to tell
+  // apart.
+  if here.d[0].d[1].powi(2) > 0.99 * here.d[0].d[0] * here.d[1].d[1] {
+    pivot = here.d[0].d[1] / max(here.d[0].d[0], least_curvature)
+    here = derivatives(points, line, pivot)
+  }
+
+  // This solves Newton's two equations by elimination.
+  [g0, g1] = here.v.d
+  h00 = max(here.d[0].d[0], least_curvature)
+  h01 = here.d[0].d[1]
+  shift = h01 / h00
+  tilt = (shift * g0 - g1) / max(here.d[1].d[1] - shift * h01, least_curvature)
+  lift = -g0 / h00 - shift * tilt
+
+  // Where the loss is nearly straight, Newton's step is far too long.
+  direction = [lift - tilt * pivot, tilt]
+  share = min(1.0, max_growth * (1.0 + length(line)) / length(direction))
+  Step { direction: moved([0.0, 0.0], direction, share), gain: -share * (g0 * lift + g1 * tilt) }
+}
+
+fn length(line: Line) -> F64 { line[0].abs() + line[1].abs() }
 
 // A whole step can overshoot, so this halves it until the loss falls by enough (Armijo's rule).
 // Returns none if no part of it helps.
 //
 // Comparing two losses would lose a small fall in their rounding. But the loss is convex, so over
 // each half of the step it falls at least as fast as it does at that half's end.
-fn backtrack(points: [Point], line: Line, step: Step, least_gain: F64) -> Line? {
+fn backtrack(points: [Point], line: Line, step: Step, least: F64) -> Line? {
   var share = 1.0, at_end = gain_at(points, line, step.direction, share)
-  while share * step.gain > least_gain {
+  while share * step.gain > least {
     halfway = gain_at(points, line, step.direction, share / 2.0)
     if (halfway + at_end) / 2.0 > 1e-4 * step.gain { return moved(line, step.direction, share) }
     share /= 2.0

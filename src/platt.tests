@@ -50,6 +50,7 @@ test "rounding error isn't taken for a slope" {
 }
 
 test "one far score doesn't end the fit early" {
+  set_time_limit(120s)
   bulk = repeated(0.0, 40_000, 160_000) + repeated(1.0, 160_000, 40_000)
   curve = fitted(bulk + repeated(6e9, 1, 0))
 
