@@ -17,6 +17,12 @@ test "with two distinct scores, the curve meets the mean target of each, at any 
   expect curve.probability(high) == 0.7
 }
 
+test "two scores that are neighboring floats get their own probabilities" {
+  (low, high) = each((0.3, 0.30000000000000004), (0.9999999999999999, 1.0))
+  curve = fitted(repeated(low, 2, 6) + repeated(high, 6, 2))
+  expect (curve.probability(low), curve.probability(high)) == (0.3, 0.7)
+}
+
 test "scores that separate the labels perfectly don't give certainty" {
   curve = fitted(repeated(0.0, 0, 998) + repeated(1.0, 8, 0))
   expect curve.probability(0.0) == 0.001
