@@ -183,3 +183,22 @@ test "the fit finds a known curve from any start, wherever it rises" (
     expect (logistic(found[0] + found[1] * point.position) - point.target).abs() <= 1e-7
   }
 }
+
+// Only the scores' distances from each other matter. So the units here are as small as the step
+// from one float to the next.
+test "probabilities stay the same when the scores are shifted and scaled" (
+  pairs: FewPairs,
+  shift_bits: u8,
+  is_negative: Bool,
+  scale_bits: i16,
+) {
+  shift = F64(2).powi(Int(shift_bits) % 53) * (if is_negative { -1.5 } else { 1.5 })
+  scale = F64(2).powi(Int(scale_bits) % 970)
+  plain = pairs.map(((score, is_positive)) => Sample { score: F64(score), is_positive })
+  changed = plain.map(sample => Sample { ..sample, score: (sample.score + shift) * scale })
+  before = fitted(plain)
+  after = fitted(changed)
+  for at, sample in plain {
+    expect after.probability(changed[at].score) == before.probability(sample.score)
+  }
+}
