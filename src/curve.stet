@@ -16,7 +16,11 @@ pub data Axis { center: F64, half_radius: F64 }
 
 pub fn Axis.position(self, score: F64) -> F64 { (score / 2.0 - @center / 2.0) / @half_radius }
 
-fn Axis.score_at(self, position: F64) -> F64 { (@center / 2.0 + position * @half_radius) * 2.0 }
+// The lowest score that's at this position or beyond it. The nearest one may fall short.
+fn Axis.score_from(self, position: F64) -> F64 {
+  nearest = (@center / 2.0 + position * @half_radius) * 2.0
+  if @position(nearest) < position { nearest.nextafter(F64.infinity()) } else { nearest }
+}
 
 pub fn Curve.is_flat(self) -> Bool { @slope == 0.0 }
 
@@ -48,7 +52,7 @@ fn Curve.highest_step(self, score: F64, low: Int, high: Int) -> Int {
 fn Curve.threshold(self, step: Int) -> F64 {
   boundary = F64(step) - 0.5
   log_odds = (boundary / (F64(steps) - boundary)).ln()
-  @axis.score_at((log_odds - @intercept) / @slope)
+  @axis.score_from((log_odds - @intercept) / @slope)
 }
 
 // A higher score never gets a lower probability, whatever numbers the fit came up with.
