@@ -65,6 +65,22 @@ expect_exit 0 "$PROGRAM" run in.csv helped -- sh -c "$model; sleep 0.2 & true"
 expect_exit 1 "$PROGRAM" run in.csv absent -- ./no-such-model
 expect_text err "fold 1 failed: the command wasn't found"
 
+# A rerun that can't start the command keeps the saved scores: first because the command isn't
+# there, and then because the fold's log can't be opened.
+printf '#!/bin/sh\n%s\n' "$model" > script
+chmod +x script
+expect_exit 0 "$PROGRAM" run in.csv kept -- ./script
+cp -R kept before
+mv script elsewhere
+expect_exit 1 "$PROGRAM" rerun kept 2
+expect_text err "the command wasn't found"
+diff -r before kept
+mv elsewhere script
+rm kept/fold-2.log
+mkdir kept/fold-2.log
+expect_exit 1 "$PROGRAM" rerun kept 2
+diff -r -x fold-2.log before kept
+
 # An id can't send escape codes to the terminal.
 printf 'id,label\nred\033[31m,1\ngreen\033[32m,0\n' > colors.csv
 expect_exit 1 "$PROGRAM" run colors.csv colors --folds 2 -- echo id,score
