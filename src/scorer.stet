@@ -109,6 +109,10 @@ fn judge(ending: exec.RunResult, output: [u8], ids: [Text]) -> Attempt {
     result is :scored(_)
   }
 
+  // Failing costs a fold its saved scores, so only a child that was started can fail. Any that was
+  // started and gave no scores has failed.
+  claim (result is :scored(_) | :failed(_)) == (ending.status is not :not_runnable | :failed(_))
+
   if ending.status != :exited(0) { return :failed(:ended(ending.status)) }
   if not ending.complete { return :failed(:left_running) }
   found = scores.parse(output, ids) catch problem { return :failed(:bad_output(problem)) }
