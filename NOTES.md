@@ -25,6 +25,7 @@
 - Results list the records in the order of the input.
 - If a process that the command started is still running 2 s after the command exits, it's killed and the fold fails.
 - Each fold's scores are saved as soon as it ends. An interrupted command may leave no results, and `rerun` writes them again.
+- If the command can't be started at all, the fold keeps any scores that it had, and the exit code is 1.
 - To accept new scores for a fold, delete its fold-N.csv and rerun.
 - `run` needs a folder that's new or empty, apart from hidden files and an identical records.csv.
 - A command waits while another is using the same folder.

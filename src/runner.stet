@@ -8,7 +8,7 @@ import ./run_folder { RunFolder }
 import ./scorer { Attempt, Scorer }
 import ./scores { Scores }
 
-// Returns true if every record is now calibrated, and no fold contradicted its saved scores.
+// Returns true if every record is now calibrated, and each batch's saved scores were reproduced.
 pub fn score_and_calibrate(folder: RunFolder, batches: [Batch], using: Scorer) -> Bool {
   // What's recorded for a fold is the verdict on a child, judged against that fold's ids.
   claim before record(_, batch, attempt) {
@@ -29,9 +29,9 @@ pub fn score_and_calibrate(folder: RunFolder, batches: [Batch], using: Scorer) -
   is_complete and is_reproduced
 }
 
-// Returns true if no fold contradicted its saved scores.
+// Returns false if any fold keeps scores that its attempt didn't reproduce.
 fn score(folder: RunFolder, batches: [Batch], using: Scorer) -> Bool {
-  // One fold that gave other scores is enough, whatever the later ones do.
+  // One such fold is enough, whatever the later ones do.
   claim if succeeds { result == not record returned false }
 
   var is_reproduced = true
@@ -46,7 +46,7 @@ fn score(folder: RunFolder, batches: [Batch], using: Scorer) -> Bool {
   is_reproduced
 }
 
-// Returns false if the fold already has other scores than this attempt's.
+// Returns false if the fold keeps scores that this attempt didn't reproduce.
 fn record(folder: RunFolder, batch: Batch, attempt: Attempt) -> Bool {
   // A failed attempt saves nothing, and takes away any scores that the fold had.
   claim if attempt is :failed(_) {
@@ -73,10 +73,22 @@ fn record(folder: RunFolder, batch: Batch, attempt: Attempt) -> Bool {
     }
   }
 
+  // A command that never started doesn't count as having reproduced any scores.
+  claim if succeeds and attempt is :not_started(_) {
+    last RunFolder.read_scores(_, checked) returned had
+      and checked == batch
+      and result == (had is none)
+  }
+
+  if attempt is :failed(why) | :not_started(why) {
+    warn("fold {batch.fold} failed: {why} (log: {folder.log_path(batch.fold).text()})")
+  }
+
   match attempt {
-    :failed(why) => {
-      warn("fold {batch.fold} failed: {why} (log: {folder.log_path(batch.fold).text()})")
-      folder.remove_scores(batch)
+    :failed(_) => folder.remove_scores(batch)
+    :not_started(_) => if folder.read_scores(batch) is not none {
+      warn("fold {batch.fold} keeps its earlier scores, since the command never started")
+      return false
     }
     :scored(found) => match folder.read_scores(batch) {
       none => folder.save_scores(batch, found)

@@ -15,7 +15,7 @@ pub data Scorer {
   timeout: Duration,  // for each child
 }
 
-pub type Attempt = scored(Scores) | failed(Failure)
+pub type Attempt = scored(Scores) | failed(Failure) | not_started(Failure)
 pub type Failure = ended(exec.ExitStatus) | left_running | bad_output(InvalidScores)
 
 pub Failure is Shown {
@@ -113,6 +113,7 @@ fn judge(ending: exec.RunResult, output: [u8], ids: [Text]) -> Attempt {
   // started and gave no scores has failed.
   claim (result is :scored(_) | :failed(_)) == (ending.status is not :not_runnable | :failed(_))
 
+  if ending.status is :not_runnable | :failed(_) { return :not_started(:ended(ending.status)) }
   if ending.status != :exited(0) { return :failed(:ended(ending.status)) }
   if not ending.complete { return :failed(:left_running) }
   found = scores.parse(output, ids) catch problem { return :failed(:bad_output(problem)) }

@@ -24,6 +24,7 @@ fn attempts(batches: [Batch], jobs: JobCount = 4) -> List<Text> {
       outcome = match attempt {
         :scored(found) => "{found.values()}"
         :failed(why) => "{why}"
+        :not_started(why) => "not started, as {why}"
       }
 
       lines.push("fold {done.fold} at {(Clock.monotonic() - begun).seconds()}: {outcome}")
@@ -65,9 +66,10 @@ test "a child that fails gives no scores, and doesn't stop the others" {
   ]
 }
 
-test "a command that can't start fails its fold" {
+test "a command that can't start is told apart from one that fails" {
   Exec.register("score", Script { runnable: false })
-  expect attempts([batch(1, "a")]) == ["fold 1 at 0: the command isn't a program that can be run"]
+  expect attempts([batch(1, "a")])
+    == ["fold 1 at 0: not started, as the command isn't a program that can be run"]
 }
 
 test "output that arrives in pieces, among other children's, goes to its own fold" {

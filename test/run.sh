@@ -74,6 +74,7 @@ cp -R kept before
 mv script elsewhere
 expect_exit 1 "$PROGRAM" rerun kept 2
 expect_text err "the command wasn't found"
+expect_text err 'fold 2 keeps its earlier scores'
 diff -r before kept
 mv elsewhere script
 rm kept/fold-2.log
