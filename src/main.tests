@@ -303,6 +303,17 @@ test "a rerun refuses a fold that doesn't exist, and a damaged folder" with scen
   })
 }
 
+test "saved scores that were cut short in their last number are refused" with scenarios {
+  with_tool(() => {
+    write_file("drift", "g")
+    expect run_command(start) == complete
+    expect read_file("out/fold-2.csv") == "id,score\ng,1.5\n"
+    write_file("out/fold-2.csv", "id,score\ng,1")
+    expect run_command("rerun out")
+      == refusal("out/fold-2.csv: it's cut short. Delete it to have that fold scored again")
+  })
+}
+
 // Each file of results is either absent, or agrees with whether fold 2 has saved scores.
 fn expect_no_stale_results() {
   is_scored = read_file("out/fold-2.csv") is not none
