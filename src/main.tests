@@ -314,6 +314,24 @@ test "saved scores that were cut short in their last number are refused" with sc
   })
 }
 
+test "no file that a rerun reads can change the results by being cut short" with scenarios {
+  with_tool(() => {
+    write_file("drift", "d g")
+    expect run_command(start) == complete
+    before = read_file("out/calibrated.csv")
+    path = "out/{each("fold-1.csv", "fold-2.csv", "records.csv", "run.json")}"
+    whole = read_file(path) else panic("the run saved it")
+    for size in 0..whole.size {
+      write_file(path, whole[..size])
+
+      // JSON is whole without its last line's ending.
+      is_whole = path == "out/run.json" and size == whole.size - 1
+      expect run_command("rerun out").exit_code == if is_whole { 0 } else { 2 }
+      expect read_file("out/calibrated.csv") == before
+    }
+  })
+}
+
 // Each file of results is either absent, or agrees with whether fold 2 has saved scores.
 fn expect_no_stale_results() {
   is_scored = read_file("out/fold-2.csv") is not none
