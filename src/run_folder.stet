@@ -116,7 +116,7 @@ pub fn RunFolder.read_scores(self, batch: Batch) -> Scores? {
 
   path = @scores_path(batch.fold)
   saved = io.read(path) catch io.Error { reason: :missing, .. } { return none }
-  scores.parse(saved, batch.ids) catch problem {
+  scores.parse_saved(saved, batch.ids) catch problem {
     fail unusable(path, "{problem}. Delete it to have that fold scored again")
   }
 }

@@ -5,6 +5,7 @@ import csv
 pub type Scores = Map<Text, F64>
 
 pub type InvalidScores =
+  | cut_short
   | not_utf8
   | not_csv(csv.ParseError)
   | no_header
@@ -16,6 +17,7 @@ pub type InvalidScores =
 pub InvalidScores is Shown {
   fn text(self) -> Text {
     match self {
+      :cut_short => "it's cut short"
       :not_utf8 => "it isn't UTF-8"
       :not_csv(problem) => "{problem}"
       :no_header => "the first line has to name the columns id and score"
@@ -44,6 +46,14 @@ pub fn parse(bytes: [u8], ids: [Text]) -> Scores {
 
   if ids.first_where(id => not scores.has(id)) is some(id) { fail InvalidScores.unscored(id) }
   scores
+}
+
+// Reads what `to_csv` wrote. Without its line ending, the last score may have lost digits.
+pub fn parse_saved(bytes: [u8], ids: [Text]) -> Scores {
+  claim if succeeds { identical(result, parse(bytes, ids)) }
+
+  if not bytes.ends_with("\n") { fail InvalidScores.cut_short }
+  parse(bytes, ids)
 }
 
 fn read_rows(text: Str, ids: Set<Text>) -> Scores {

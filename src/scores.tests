@@ -10,7 +10,7 @@ test "saved scores read back exactly" (drawn: Map<Text, F64>) {
   var scores = copy drawn
   scores.retain((_, score) => score.is_finite())
   ids = scores.keys()
-  expect parse(to_csv(scores, ids), ids) == scores
+  expect parse_saved(to_csv(scores, ids), ids) == scores
 }
 
 fn refusal(output: [u8]) -> Text {
