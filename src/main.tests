@@ -332,6 +332,20 @@ test "no file that a rerun reads can change the results by being cut short" with
   })
 }
 
+test "a rerun of named folds refuses damaged scores before it runs or changes anything"
+    with scenarios {
+  with_tool(() => {
+    expect run_command(start) == complete
+    write_file("out/fold-2.csv", "id,score\n")
+    remove_file("out/fold-1.csv")
+    expect run_command("rerun out {each("1", "2", "1 2 3")}") == refusal(
+      "out/fold-2.csv: there's no score for the id g. Delete it to have that fold scored again"
+    )
+    expect Exec.calls.size == 3
+    expect_complete_results()
+  })
+}
+
 // Each file of results is either absent, or agrees with whether fold 2 has saved scores.
 fn expect_no_stale_results() {
   is_scored = read_file("out/fold-2.csv") is not none
