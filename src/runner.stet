@@ -17,6 +17,9 @@ pub fn score_and_calibrate(folder: RunFolder, batches: [Batch], using: Scorer) -
       and identical(attempt, verdict)
   }
 
+  // No scoring is begun in a folder whose saved scores can't be read.
+  claim before score(_, _, _) { read_all_scores returned _ }
+
   // The results are written after the last change to the scores.
   claim before record(_, _, _) { write_results never called }
   claim if succeeds { write_results returned _ }
