@@ -27,6 +27,7 @@ pub fn score_and_calibrate(folder: RunFolder, batches: [Batch], using: Scorer) -
     result == (score returned true and write_results returned true)
   }
 
+  _ = read_all_scores(folder)
   is_reproduced = score(folder, batches, using)
   is_complete = write_results(folder)
   is_complete and is_reproduced
