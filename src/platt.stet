@@ -29,6 +29,9 @@ const negligible_slope = 1e-9
 pub fn fit(samples: [Sample]) -> Curve? uses nothing {
   claim (result is none) == samples.is_empty()
 
+  // However many samples there are, each one is a point of the fit.
+  claim before minimize_loss(given, _) { given.size == samples.size }
+
   if samples.is_empty() { return none }
   axis = axis_around(samples.map(sample => sample.score))
   points = points_on(axis, samples)
@@ -58,6 +61,8 @@ fn axis_around(take scores: List<F64>) -> Axis {
 // Platt's targets stop just short of 0 and 1. So a best curve exists even if the scores separate
 // the labels perfectly, or all the labels are the same.
 fn points_on(axis: Axis, samples: [Sample]) -> List<Point> {
+  claim result.size == samples.size
+
   positives = samples.count(sample => sample.is_positive)
   high = F64(positives + 1) / F64(positives + 2)
   low = 1.0 / F64(samples.size - positives + 2)

@@ -57,6 +57,7 @@ expect_failed_fold 'exit 7' 'the command exited with 7'
 expect_failed_fold 'kill -9 $$' 'the command was killed by signal 9'
 expect_failed_fold 'sleep 60' 'the command ran out of time'
 expect_failed_fold 'sleep 60 & true' 'the command left a process running'
+expect_failed_fold 'sleep 3.5 & true' 'the command left a process running'
 expect_failed_fold 'echo stranger,1' "the command's output is invalid"
 
 # A helper that's nearly done when the command exits gets time to finish.
