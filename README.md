@@ -15,6 +15,8 @@ Build it with `stet release -o out/crossfit`, and put out/ on your PATH. In this
 
 **The scoring command** gets one fold's records on standard input, as CSV with a header and without `label`. CROSSFIT_FOLD holds the fold's number, from 1. It has to print CSV with the columns `id` and `score`, with one finite score for each record in any order, and exit with 0. Anything else fails the fold. It runs in the current folder, so rerun from where you ran. A rerun runs the command in run.json, so only rerun a folder that you trust.
 
+**The scores** should be on a scale like a log-odds or a probability. A few that are far beyond the rest can leave the curve nearly flat, with no warning. So take the logarithm of odds, and don't use a huge number to stand for "unknown".
+
 | Option | Default | |
 |-|-|-|
 | `--folds N` | 5 | At least 2, and no more than there are records |
@@ -30,15 +32,15 @@ Build it with `stet release -o out/crossfit`, and put out/ on your PATH. In this
 | run.json, records.csv | The key, the settings and the command, and a copy of the records |
 | fold-N.csv, fold-N.log | A fold's raw scores, and the standard error of its latest attempt |
 
-It exits with 0 if every record is calibrated, with 1 if some aren't or a rerun gave other scores than before, and with 2 for bad arguments, bad input or a file error.
+It exits with 0 if every record is calibrated, with 1 if some aren't or a rerun didn't reproduce a fold's saved scores, and with 2 for bad arguments, bad input or a file error.
 
 ## What's proved
 These hold for every calculation that finishes. Each says where its proof stops.
 - **A record's own fold is unseen.** Its probability doesn't depend on its own label, or on any other label or saved score in its fold. That's proved from the records and scores as they were read, up to the probability that's handed to the CSV writer.
-- **Order is kept.** Within a fold, a higher saved score never gets a lower probability, even with rounding. Every probability is between 0 and 1. A flat curve would meet this too, and how well the curve fits is only tested.
+- **Order is kept.** Within a fold, a higher saved score never gets a lower probability, even with rounding. Every probability is between 0 and 1. A flat curve would meet this too, and so would a wrong one: how well the curve fits is only tested.
 - **Folds.** A record's fold is worked out from only its id, the key and the number of folds. No two records have the same id, and each is listed in its own fold's batch and in no other. The hash itself, and the text that a batch sends to the command, are only tested.
 - **A child's scores** are accepted just when it exited with 0, its output is complete, and that output can be read as scores. They're then the ones that were read, with one for each record of its fold and no others. Collecting each child's output and exit status is only tested.
-- **Saved scores.** After a failed attempt nothing is saved, and that fold's earlier scores are removed. Nothing else removes any. An attempt's scores are saved just when its fold was found to have none. If it had some, and any record's score differs, the command counts as failed. Printing the warning and the exit code are only tested.
+- **Saved scores.** If a child starts and then fails, nothing is saved, and that fold's earlier scores are removed. Nothing else removes any, not even a command that can't be started. A child's scores are saved just when its fold was found to have none. If it had some, they're kept, and the rerun only succeeds if every one is reproduced. Printing the warning and the exit code are only tested.
 - **Missing records.** The results are worked out after the last attempt, from what's read back for every fold. The records marked missing are exactly those of the folds with no scores. The rest are calibrated, provided that another fold has scores.
 - **The reliability table.** Each bin's records, positives and total probability are those of exactly the calibrated records between its edges, so each is counted once. Printing the edges, means and rates is only tested.
 - **The order of writes.** Both files of results are durably removed before any fold's scores change. A new run saves nothing until it has taken the lock and found no run.json. What a crash then leaves on the disk is only tested.
@@ -46,11 +48,11 @@ These hold for every calculation that finishes. Each says where its proof stops.
 
 ## What's checked at run time
 - That a rerun's new scores equal the fold's saved ones, since nothing makes your command repeatable.
-- That records.csv hasn't changed since the run began, and that each fold-N.csv has one finite score for each of its records. A score that was edited by hand isn't noticed until that fold is rerun.
+- That records.csv hasn't changed since the run began, and that each fold-N.csv has one finite score for each of its records and isn't cut short. A score that was edited by hand isn't noticed until that fold is rerun.
 
 ## What's only tested
 Besides the parts that are named above:
-- That the fit is the best curve that doesn't decrease. It's compared with a slow model, and with a million records whose true probabilities are known, which take about 4 s and 260 MB.
+- That the fit is the best curve that doesn't decrease. It's compared with a slow model and with known curves, for far scores, rare labels and scores that differ in their last digit. A million records in 5 folds take about 4 s and 260 MB, and the time grows with records times folds.
 - That a rerun keeps the folds, scores just the ones asked for, and gives byte-identical results. Generated series of reruns, with failures, changed scores and deleted files, are compared with fresh runs.
 - That folds follow SipHash-2-4, and that the children run in parallel and see no labels.
 - Reading and writing the files, and that a fold's log holds only its latest attempt.
