@@ -15,7 +15,7 @@ type Line = [F64; 2]
 // samples, though the best curve is still a long way off.
 const tolerance = 1e-18
 
-// This limits a step's length, as a multiple of the line's that it starts from.
+// About how many times longer a step may be than the line that it starts from.
 const max_growth = 4.0
 
 // Points where the curve is all but 0 or 1 add nothing to the Hessian, which may leave it singular.
@@ -118,8 +118,8 @@ fn derivatives(points: [Point], line: Line, pivot: F64) -> Dual<Dual<F64, 2>, 2>
 fn newton_step(points: [Point], line: Line) -> Step {
   var pivot = 0.0, here = derivatives(points, line, pivot)
 
-  // If the curve rises far from the pivot, a lift and a tilt are too alike for floats to tell
-  // apart.
+  // If the curve rises far from the pivot, floats can't tell a lift from a tilt. So the pivot moves
+  // to where it rises.
   if here.d[0].d[1].powi(2) > 0.99 * here.d[0].d[0] * here.d[1].d[1] {
     pivot = here.d[0].d[1] / max(here.d[0].d[0], least_curvature)
     here = derivatives(points, line, pivot)

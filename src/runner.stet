@@ -8,7 +8,7 @@ import ./run_folder { RunFolder }
 import ./scorer { Attempt, Scorer }
 import ./scores { Scores }
 
-// Returns true if every record is now calibrated, and each batch's saved scores were reproduced.
+// Returns true if every record is now calibrated, and no fold keeps scores that weren't reproduced.
 pub fn score_and_calibrate(folder: RunFolder, batches: [Batch], using: Scorer) -> Bool {
   // What's recorded for a fold is the verdict on a child, judged against that fold's ids.
   claim before record(_, batch, attempt) {
@@ -27,7 +27,7 @@ pub fn score_and_calibrate(folder: RunFolder, batches: [Batch], using: Scorer) -
     result == (score returned true and write_results returned true)
   }
 
-  _ = read_all_scores(folder)
+  _ = read_all_scores(folder)  // Finding damage later would waste the children's work.
   is_reproduced = score(folder, batches, using)
   is_complete = write_results(folder)
   is_complete and is_reproduced
