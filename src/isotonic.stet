@@ -1,0 +1,121 @@
+// Fits a staircase to labeled scores by isotonic regression.
+import ./curve { Millionths, Probability }
+import ./platt { Sample }
+
+// A calibration map. Each stair runs up to the next, and the first also covers all lower scores.
+pub type Staircase { stairs: List<Stair> }
+  claim @stairs.size > 0
+  claim @stairs.sorted((a, b) => a.probability < b.probability)
+
+data Stair { from: F64, probability: Probability }
+
+pub fn Staircase.is_flat(self) -> Bool { @stairs.size == 1 }
+
+pub fn Staircase.probability(self, score: F64) -> Probability {
+  @stairs[@highest_stair(score, 0, @stairs.size - 1)].probability
+}
+
+fn Staircase.highest_stair(self, score: F64, low: Int, high: Int) -> Int {
+  require 0 <= low <= high < @stairs.size
+  decreases high - low
+
+  claim low <= result <= high
+
+  if low == high { return low }
+  middle = (low + high + 1) / 2
+  if @stairs[middle].from <= score {
+    @highest_stair(score, middle, high)
+  } else {
+    @highest_stair(score, low, middle - 1)
+  }
+}
+
+// Returns the least-squares fit to Platt's targets that never decreases, or none if there are no
+// samples.
+pub fn fit(samples: [Sample]) -> Staircase? uses nothing {
+  claim (result is none) == samples.is_empty()
+
+  if samples.is_empty() { return none }
+  order = ascending(samples)
+  stairs = rises(ranked(samples, order))
+    .map(rise => Stair { from: samples[order[rise.rank]].score, probability: rise.probability })
+
+  Staircase { stairs }
+}
+
+// Returns the samples' positions, from the lowest score to the highest.
+fn ascending(samples: [Sample]) -> List<Int> {
+  var order = List.filled_by(samples.size, at => at)
+  order.sort_with((a, b) => samples[a].score < samples[b].score)
+  order
+}
+
+// All that the fit knows of a sample, besides its rank. `is_tied` compares it with the one before.
+data Ranked { is_positive: Bool, is_tied: Bool }
+
+fn ranked(samples: [Sample], order: [Int]) -> List<Ranked> {
+  List.filled_by(order.size, rank => Ranked {
+    is_positive: samples[order[rank]].is_positive,
+    is_tied: rank > 0 and samples[order[rank]].score <= samples[order[rank - 1]].score,
+  })
+}
+
+// The fit reaches this probability at this rank.
+data Rise { rank: Int, probability: Probability }
+
+fn rises(samples: [Ranked]) -> List<Rise> {
+  all = Pool { start: 0, size: samples.size, positives: samples.count(one => one.is_positive) }
+  var found = List<Rise>()
+  for pool in pools_of(samples) {
+    // Pools that round to the same probability make one stair.
+    probability = pool.mean_target(all)
+    if found.last() is some(last) and probability <= last.probability { continue }
+    found.push(Rise { rank: pool.start, probability })
+  }
+
+  found
+}
+
+// Samples of neighboring ranks, which share one value.
+data Pool { start: Int, size: Int, positives: Int }
+
+// Pools neighbors until each pool has a higher share of positives than the one before. A mean
+// target rises with that share, so the pools can be found in whole numbers.
+fn pools_of(samples: [Ranked]) -> List<Pool> {
+  var pools = List<Pool>(), current = Pool { start: 0, size: 0, positives: 0 }
+  for rank, sample in samples {
+    current.size += 1
+    if sample.is_positive { current.positives += 1 }
+
+    // A tie has to be whole before its share can be compared.
+    if samples.get(rank + 1) is some(next) and next.is_tied { continue }
+    while pools.last() is some(last) and not current.is_above(last) {
+      current = last.joined(current)
+      _ = pools.pop()
+    }
+
+    pools.push(current)
+    current = Pool { start: rank + 1, size: 0, positives: 0 }
+  }
+
+  pools
+}
+
+fn Pool.is_above(self, other: Pool) -> Bool {
+  i128(@positives) * other.size > i128(other.positives) * @size
+}
+
+fn Pool.joined(self, next: Pool) -> Pool {
+  Pool { start: @start, size: @size + next.size, positives: @positives + next.positives }
+}
+
+// The targets are (n + 1) / (n + 2) for n positives in all, and 1 / (n + 2) for n negatives. Their
+// mean is kept as a fraction, since a float can't tell an exact half of a millionth.
+fn Pool.mean_target(self, all: Pool) -> Probability {
+  high_divisor = i128(all.positives) + 2
+  low_divisor = i128(all.size - all.positives) + 2
+  total = (high_divisor - 1) * low_divisor * @positives + high_divisor * (@size - @positives)
+  units = total.mul_div(curve.steps, high_divisor * low_divisor * @size, :half_up)
+    else panic("a pool isn't empty")
+  Millionths.units(Int(units))
+}
