@@ -1,14 +1,26 @@
 // A calibration map: a logistic curve from raw scores to probabilities.
 must only panic explicitly
 
+import ./logit
+
 pub type Millionths = Decimal(6)
 pub type Probability = Millionths where 0 <= it <= 1
 
 // The number of steps between the probabilities 0 and 1.
 pub const steps = 1_000_000
 
-// The log-odds of a score are `intercept + slope * axis.position(score)`.
-pub data Curve { axis: Axis, intercept: F64, slope: F64 }
+// The curve's log-odds are `intercept + slope * axis.position(x)`, where x is the score on `scale`.
+pub data Curve { axis: Axis, intercept: F64, slope: F64, scale: Scale = :raw }
+
+pub type Scale = raw | log_odds
+
+// Whether the score, once it's on this scale, is at least `bound`.
+fn Scale.reaches(self, score: F64, bound: F64) -> Bool {
+  match self {
+    :raw => score >= bound
+    :log_odds => logit.reaches(score, bound)
+  }
+}
 
 // A change of units that keeps the fit's arithmetic in range, whatever the size of the scores. It
 // works in halves, since the distance between two floats can overflow.
@@ -40,15 +52,15 @@ fn Curve.highest_step(self, score: F64, low: Int, high: Int) -> Int {
 
   if low == high { return low }
   middle = (low + high + 1) / 2
-  if score >= @threshold(middle) {
+  if @scale.reaches(score, @threshold(middle)) {
     @highest_step(score, middle, high)
   } else {
     @highest_step(score, low, middle - 1)
   }
 }
 
-// The lowest score whose probability rounds to this step or a higher one. On a flat curve, the
-// division makes that an infinity, which every score is on the same side of.
+// The lowest score, on the curve's scale, whose probability rounds to this step or a higher one. On
+// a flat curve, the division makes that an infinity, which every score is on the same side of.
 fn Curve.threshold(self, step: Int) -> F64 {
   boundary = F64(step) - 0.5
   log_odds = (boundary / (F64(steps) - boundary)).ln()
