@@ -1,6 +1,7 @@
-// Calibrates each fold with a curve that's fitted on the other folds.
-import ./curve { Curve, Probability }
+// Calibrates each fold with a map that's fitted on the other folds.
+import ./curve { Probability }
 import ./folds { Fold }
+import ./maps { FittedMap, MapName }
 import ./platt { Sample }
 
 // A record as calibration sees it. It has no score if its fold's command hasn't succeeded.
@@ -9,15 +10,15 @@ pub data Row { fold: Fold, is_positive: Bool, score: F64? }
 pub type Outcome =
   | calibrated(Probability)
   | missing       // It has no score.
-  | uncalibrated  // It has a score, but no other fold has any to fit a curve on.
+  | uncalibrated  // It has a score, but no other fold has any to fit a map on.
 
-// `curves` has an entry for each fold that has a row, and `outcomes` one for each row.
-pub data Calibration { curves: Map<Fold, Curve?>, outcomes: List<Outcome> }
+// `fits` has an entry for each fold that has a row, and `outcomes` one for each row.
+pub data Calibration { fits: Map<Fold, FittedMap?>, outcomes: List<Outcome> }
 
-pub fn calibrate(rows: [Row]) -> Calibration uses nothing {
+pub fn calibrate(rows: [Row], map: MapName) -> Calibration uses nothing {
   claim result.outcomes.size == rows.size
   claim every at, row in rows {
-    result.outcomes[at] == outcome(row.score, curve_for(row.fold, rows))
+    result.outcomes[at] == outcome(row.score, fit_for(row.fold, rows, map))
   }
 
   // A record is missing just when it has no score. Otherwise it's calibrated, unless no record of
@@ -28,29 +29,27 @@ pub fn calibrate(rows: [Row]) -> Calibration uses nothing {
       == (row.score is not none and not has_scores_outside(row.fold, rows))
   }
 
-  var curves = Map<Fold, Curve?>(), outcomes = List<Outcome>()
+  var fits = Map<Fold, FittedMap?>(), outcomes = List<Outcome>()
   for at, row in rows {
     invariant outcomes.size == at
-    invariant every fold, fitted in curves { identical(fitted, curve_for(fold, rows)) }
-    invariant every fold, fitted in curves {
-      (fitted is not none) == has_scores_outside(fold, rows)
-    }
+    invariant every fold, fitted in fits { identical(fitted, fit_for(fold, rows, map)) }
+    invariant every fold, fitted in fits { (fitted is not none) == has_scores_outside(fold, rows) }
 
-    if not curves.has(row.fold) { curves[row.fold] = curve_for(row.fold, rows) }
-    outcomes.push(outcome(row.score, curves[row.fold]))
+    if not fits.has(row.fold) { fits[row.fold] = fit_for(row.fold, rows, map) }
+    outcomes.push(outcome(row.score, fits[row.fold]))
   }
 
-  Calibration { curves, outcomes }
+  Calibration { fits, outcomes }
 }
 
 pub spec fn has_scores_outside(fold: Int, rows: [Row]) -> Bool {
   rows.any(row => row.fold != fold and row.score is not none)
 }
 
-fn curve_for(fold: Fold, rows: [Row]) -> Curve? {
+fn fit_for(fold: Fold, rows: [Row], map: MapName) -> FittedMap? {
   claim (result is not none) == has_scores_outside(fold, rows)
 
-  platt.fit(samples_outside(fold, rows))
+  maps.fit(map, samples_outside(fold, rows))
 }
 
 fn samples_outside(fold: Fold, rows: [Row]) -> List<Sample> {
@@ -65,7 +64,7 @@ fn sample_outside(fold: Fold, row: Row) -> Sample? {
   Sample { score: try row.score, is_positive: row.is_positive }
 }
 
-fn outcome(score: F64?, fitted: Curve?) -> Outcome {
+fn outcome(score: F64?, fitted: FittedMap?) -> Outcome {
   claim (result is :missing) == (score is none)
   claim (result is :uncalibrated) == (score is not none and fitted is none)
 
@@ -76,14 +75,14 @@ fn outcome(score: F64?, fitted: Curve?) -> Outcome {
 
 // A record's outcome stays the same, whatever happens to its own label, and to the labels and the
 // scores of the rest of its fold.
-pub proof fn own_fold_is_unseen(rows: [Row], changed: [Row], at: Size) {
+pub proof fn own_fold_is_unseen(rows: [Row], changed: [Row], map: MapName, at: Size) {
   require at < rows.size, changed.size == rows.size
   require identical(changed[at].score, rows[at].score)
   require every i, row in rows {
     changed[i].fold == row.fold and (row.fold == rows[at].fold or identical(changed[i], row))
   }
 
-  claim calibrate(changed).outcomes[at] == calibrate(rows).outcomes[at]
+  claim calibrate(changed, map).outcomes[at] == calibrate(rows, map).outcomes[at]
 
   // Each row gives the fit the same sample as before, or none.
   spec fold = rows[at].fold
@@ -96,17 +95,17 @@ pub proof fn own_fold_is_unseen(rows: [Row], changed: [Row], at: Size) {
 }
 
 // Within a fold, a higher score never gets a lower probability.
-pub proof fn order_is_kept(rows: [Row], lower: Size, higher: Size) {
+pub proof fn order_is_kept(rows: [Row], map: MapName, lower: Size, higher: Size) {
   require lower < rows.size, higher < rows.size, rows[lower].fold == rows[higher].fold
   require rows[lower].score is some(low) and rows[higher].score is some(high) and low <= high
 
-  claim if calibrate(rows) returns found and found.outcomes[lower] is :calibrated(less) {
+  claim if calibrate(rows, map) returns found and found.outcomes[lower] is :calibrated(less) {
     found.outcomes[higher] is :calibrated(more) and less <= more
   }
 
-  if curve_for(rows[lower].fold, rows) returns some(fitted)
+  if fit_for(rows[lower].fold, rows, map) returns some(fitted)
       and rows[lower].score is some(low)
       and rows[higher].score is some(high) {
-    curve.never_decreases(fitted, low, high)
+    maps.never_decreases(fitted, low, high)
   }
 }

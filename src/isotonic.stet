@@ -119,3 +119,25 @@ fn Pool.mean_target(self, all: Pool) -> Probability {
     else panic("a pool isn't empty")
   Millionths.units(Int(units))
 }
+
+// A higher score never gets a lower probability.
+pub proof fn never_decreases(fitted: Staircase, lower: F64, higher: F64) {
+  require lower <= higher
+
+  claim fitted.probability(lower) <= fitted.probability(higher)
+
+  search_keeps_order(fitted, lower, higher, 0, fitted.stairs.size - 1)
+}
+
+proof fn search_keeps_order(fitted: Staircase, lower: F64, higher: F64, low: Int, high: Int) {
+  require lower <= higher, 0 <= low <= high < fitted.stairs.size
+  decreases high - low
+
+  claim fitted.highest_stair(lower, low, high) <= fitted.highest_stair(higher, low, high)
+
+  if low < high {
+    middle = (low + high + 1) / 2
+    search_keeps_order(fitted, lower, higher, middle, high)
+    search_keeps_order(fitted, lower, higher, low, middle - 1)
+  }
+}

@@ -3,6 +3,7 @@ import cli
 import io
 import system
 import ./folds { Fold, FoldCount, HashKey }
+import ./maps { MapName }
 import ./records { Batch }
 import ./reliability { BinCount }
 import ./run_folder { RunFile, RunFolder, Unusable }
@@ -39,13 +40,14 @@ type Action =
   | rerun(folder: cli.File, folds: List<Fold>)
 
 data NewRun {
-  folds: FoldCount = 5,  // how many folds to make
-  bins: BinCount = 10,   // how many rows the reliability table has
-  key: HashKey?,         // the key from another run's run.json, to get the same folds
+  folds: FoldCount = 5,   // how many folds to make
+  bins: BinCount = 10,    // how many rows the reliability table has
+  map: MapName = :platt,  // how scores become probabilities
+  key: HashKey?,          // the key from another run's run.json, to get the same folds
 }
 
 Options is cli.Cli { jobs as "-j --jobs", action as "COMMAND" }
-NewRun is cli.Cli { key as "--key HEX" }
+NewRun is cli.Cli { map as "--map", key as "--key HEX" }
 
 fn Options.scorer(self, command: CommandLine) -> Scorer {
   Scorer { command, jobs: @jobs, timeout: @timeout else forever }
@@ -86,6 +88,7 @@ fn start_run(file: cli.File, path: Path, command: CommandLine, new_run: NewRun) 
     key: new_run.key else HashKey.generate(),
     folds: new_run.folds,
     bins: new_run.bins,
+    map: new_run.map,
     command,
     records_sha256: run_folder.digest(text),
   }

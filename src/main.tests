@@ -107,6 +107,9 @@ test "a flat map is reported" with scenarios {
     write_file("in.csv", input.replace(",0,0", ",2,0"))
     result = run_command(start)
     expect (result.exit_code, result.stderr.count("has a flat map")) == (0, 3)
+
+    write_file("in.csv", input.replace(",1,1", ",0,1").replace(",0,0", ",1,0"))
+    expect run_command(start_in("falling", each(MapName.all))) == result
   })
 }
 
@@ -155,7 +158,9 @@ test "bad input is refused before anything is written" with scenarios {
     expect run_command("run bad.csv out -- model")
       == refusal("bad.csv: line 2: the label has to be 0 or 1")
     expect run_command("run absent out -- model") == refusal("absent: no such file or folder")
-    for options in ["--folds 1", "--folds 6", "--bins 0", "--jobs 0", "--key 00", "--timeout x"] {
+    for options in [
+      "--folds 1", "--folds 6", "--bins 0", "--jobs 0", "--key 00", "--timeout x", "--map raw",
+    ] {
       expect run_command("run in.csv out {options} -- model").exit_code == 2
     }
 
@@ -513,5 +518,81 @@ test "after any reruns, the results are those of one run that got the same score
         expect read_file("out/{name}.csv") == read_file("fresh{number}/{name}.csv")
       }
     }
+  })
+}
+
+fn start_in(folder: Str, map: MapName) -> Text {
+  "run in.csv {folder} --folds 3 --bins 2 --key {key} --map {map} -- model"
+}
+
+// Each map gives these records other probabilities.
+const ten_records = """
+  id,x,label
+  a,0,0
+  b,0.1,0
+  c,0.2,1
+  d,0.2,0
+  e,0.35,0
+  f,0.5,1
+  g,0.5,0
+  h,0.7,1
+  i,0.9,1
+  j,1,1
+
+  """
+
+const all_ten = CommandResult { stdout: "calibrated 10 of 10 records\n" }
+const in_halves = "run in.csv out --folds 2 --key 000102030405060708090a0b0c0d0e0f"
+
+fn column_of(folder: Str, at: Int) -> Text { calibrated_rows(folder).map(row => row[at]).join(" ") }
+
+fn results_in(folder: Str) -> (Text?, Text?) {
+  (read_file("{folder}/calibrated.csv"), read_file("{folder}/reliability.csv"))
+}
+
+test "an isotonic run writes its probabilities beside the raw scores" with scenarios {
+  with_tool(() => {
+    write_file("in.csv", ten_records)
+    expect run_command("{in_halves} --map isotonic -- model") == all_ten
+    expect column_of("out", 3) == "0 0.1 0.2 0.2 0.35 0.5 0.5 0.7 0.9 1"
+    expect column_of("out", 4)
+      == "0.200000 0.250000 0.250000 0.250000 0.400000 0.400000 0.750000 0.400000 0.750000 0.750000"
+  })
+}
+
+test "a logit run writes its probabilities beside the raw scores" with scenarios {
+  with_tool(() => {
+    write_file("in.csv", ten_records)
+    expect run_command("{in_halves} --map logit -- model") == all_ten
+    rows = calibrated_rows("out")
+    expect rows[0][3..5] == ["0", "0.103515"] and rows[9][3..5] == ["1", "0.874767"]
+  })
+}
+
+test "the default map is platt, which is also that of a folder that names none" with scenarios {
+  with_tool(() => {
+    write_file("in.csv", ten_records)
+    expect run_command(start) == all_ten
+    expect run_command(start_in("platt", :platt)) == all_ten
+    expect results_in("out") == results_in("platt")
+
+    saved = read_file("out/run.json") else panic("the run saved it")
+    expect saved.contains(`"map": "platt",`)
+    write_file("out/run.json", saved.replace(`"map": "platt",`, ""))
+    expect run_command("rerun out") == all_ten
+    expect results_in("out") == results_in("platt")
+  })
+}
+
+test "a rerun uses the run's map" with scenarios {
+  with_tool(() => {
+    map = each(MapName.all)
+    write_file("in.csv", ten_records)
+    clean = run_command(start_in("clean", map))
+    write_file("broken", "1")
+    expect run_command(start_in("out", map)).exit_code == 1
+    remove_file("broken")
+    expect run_command("rerun out") == clean
+    expect results_in("out") == results_in("clean")
   })
 }

@@ -35,3 +35,15 @@ pub fn FittedMap.probability(self, score: F64) -> Probability {
     :staircase(fitted) => fitted.probability(score)
   }
 }
+
+// Under every map, a higher score never gets a lower probability.
+pub proof fn never_decreases(map: FittedMap, lower: F64, higher: F64) {
+  require lower <= higher
+
+  claim map.probability(lower) <= map.probability(higher)
+
+  match map {
+    :curve(fitted) => curve.never_decreases(fitted, lower, higher)
+    :staircase(fitted) => isotonic.never_decreases(fitted, lower, higher)
+  }
+}

@@ -2,6 +2,7 @@
 import csv
 import ./calibration { Outcome, Row }
 import ./folds { Fold }
+import ./maps { MapName }
 import ./records { Record }
 import ./scores { Scores }
 
@@ -9,7 +10,7 @@ import ./scores { Scores }
 pub data Results { rows: List<Row>, outcomes: List<Outcome>, flat_folds: List<Fold> }
 
 // `scored` has an entry for each fold whose command has succeeded.
-pub fn compute(records: [Record], scored: Map<Fold, Scores>) -> Results uses nothing {
+pub fn compute(records: [Record], scored: Map<Fold, Scores>, map: MapName) -> Results uses nothing {
   proved require are_whole_folds(records, scored)
 
   // Calibration is given each record's own fold, label and score.
@@ -19,7 +20,7 @@ pub fn compute(records: [Record], scored: Map<Fold, Scores>) -> Results uses not
   }
 
   claim every at, record in records { identical(result.rows[at].score, score_of(record, scored)) }
-  claim result.outcomes == calibration.calibrate(result.rows).outcomes
+  claim result.outcomes == calibration.calibrate(result.rows, map).outcomes
 
   // The records that are missing are just those of the folds that have no scores.
   claim every at, record in records {
@@ -34,9 +35,9 @@ pub fn compute(records: [Record], scored: Map<Fold, Scores>) -> Results uses not
   }
 
   rows = records.map(record => row_of(record, scored))
-  found = calibration.calibrate(rows)
-  flat_folds = found.curves.filter_map(
-    (fold, curve) => if scored.has(fold) and curve is some(fitted) and fitted.is_flat() {
+  found = calibration.calibrate(rows, map)
+  flat_folds = found.fits.filter_map(
+    (fold, fit) => if scored.has(fold) and fit is some(fitted) and fitted.is_flat() {
       fold
     } else {
       none
@@ -91,6 +92,7 @@ pub proof fn own_fold_is_unseen(
   scored: Map<Fold, Scores>,
   relabeled: [Record],
   rescored: Map<Fold, Scores>,
+  map: MapName,
   at: Size,
 ) {
   require are_whole_folds(records, scored), are_whole_folds(relabeled, rescored)
@@ -106,10 +108,11 @@ pub proof fn own_fold_is_unseen(
     fold == records[at].fold or identical(rescored.get(fold), scored.get(fold))
   }
 
-  claim compute(relabeled, rescored).outcomes[at] == compute(records, scored).outcomes[at]
+  claim compute(relabeled, rescored, map).outcomes[at] == compute(records, scored, map).outcomes[at]
 
-  if compute(records, scored) returns before and compute(relabeled, rescored) returns after {
-    calibration.own_fold_is_unseen(before.rows, after.rows, at)
+  if compute(records, scored, map) returns before
+      and compute(relabeled, rescored, map) returns after {
+    calibration.own_fold_is_unseen(before.rows, after.rows, map, at)
   }
 }
 
@@ -117,6 +120,7 @@ pub proof fn own_fold_is_unseen(
 pub proof fn order_is_kept(
   records: [Record],
   scored: Map<Fold, Scores>,
+  map: MapName,
   lower: Size,
   higher: Size,
 ) {
@@ -126,9 +130,12 @@ pub proof fn order_is_kept(
     and score_of(records[higher], scored) is some(high)
     and low <= high
 
-  claim if compute(records, scored) returns found and found.outcomes[lower] is :calibrated(less) {
+  claim if compute(records, scored, map) returns found
+      and found.outcomes[lower] is :calibrated(less) {
     found.outcomes[higher] is :calibrated(more) and less <= more
   }
 
-  if compute(records, scored) returns found { calibration.order_is_kept(found.rows, lower, higher) }
+  if compute(records, scored, map) returns found {
+    calibration.order_is_kept(found.rows, map, lower, higher)
+  }
 }

@@ -4,6 +4,7 @@ import io
 import json { Json }
 import sha256
 import ./folds { Fold, FoldCount, HashKey, Split }
+import ./maps { MapName }
 import ./records { Batch, Dataset }
 import ./reliability { BinCount }
 import ./scorer { CommandLine }
@@ -14,6 +15,7 @@ pub data RunFile {
   key: HashKey,
   folds: FoldCount,
   bins: BinCount,
+  map: MapName = :platt,  // Older folders name none.
   command: CommandLine,
   records_sha256: Text,
 }

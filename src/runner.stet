@@ -108,9 +108,11 @@ fn record(folder: RunFolder, batch: Batch, attempt: Attempt) -> Bool {
 
 // This reads the scores back, so that the results can't depend on which command saved them.
 fn write_results(folder: RunFolder) -> Bool {
-  // The calculation is given the run's records, and just the scores that each fold has saved.
-  claim before results.compute(given, scored) {
+  // The calculation is given the run's records and map, and just the scores that each fold has
+  // saved.
+  claim before results.compute(given, scored, map) {
     given == folder.dataset.records
+      and map == folder.run.map
       and last read_all_scores returned saved
       and identical(scored, saved)
   }
@@ -134,7 +136,7 @@ fn write_results(folder: RunFolder) -> Bool {
 
   scored = read_all_scores(folder)
   all = folder.dataset.records
-  found = results.compute(all, scored)
+  found = results.compute(all, scored, folder.run.map)
   bins = reliability.tally(found.rows, found.outcomes, folder.run.bins)
   folder.save_results(found.to_csv(all), reliability.to_csv(bins))
 
