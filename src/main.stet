@@ -23,6 +23,7 @@ claim never uses files except [
   RunFolder.save_scores,
   RunFolder.remove_scores,
   RunFolder.save_results,
+  RunFolder.remove_results,
   Scorer.start,
 ]
 

@@ -596,3 +596,59 @@ test "a rerun uses the run's map" with scenarios {
     expect results_in("out") == results_in("clean")
   })
 }
+
+fn logit_refusal(id: Str) -> CommandResult {
+  refusal(
+    "logit: the score for the id {id} isn't between 0 and 1 (`crossfit remap` changes the map)"
+  )
+}
+
+const two_out_of_range =
+  "id,x,label\na,0.2,0\nb,0.4,1\nr125,1.25,1\nd,0.1,0\nr050,-0.5,0\nf,0.8,1\n"
+
+test "a logit run with scores out of range keeps them all, and leaves no results" with scenarios {
+  with_tool(() => {
+    write_file("in.csv", two_out_of_range)
+    expect run_command("{in_halves} --map logit -- model") == logit_refusal("r125")
+    expect results_in("out") == (none, none)
+    expect run_command("rerun out") == logit_refusal("r125")
+    expect results_in("out") == (none, none)
+    expect Exec.calls.size == 2
+  })
+}
+
+test "a logit rerun that finds a score out of range takes the earlier results away" with scenarios {
+  with_tool(() => {
+    expect run_command(start_in("out", :logit)) == complete
+
+    // The score either comes from the command, or was edited by hand.
+    if each(true, false) {
+      write_file("drift", "g")
+      remove_file("out/fold-2.csv")
+    } else {
+      write_file("out/fold-2.csv", "id,score\ng,1.5\n")
+    }
+
+    expect run_command("rerun out") == logit_refusal("g")
+    expect results_in("out") == (none, none)
+    expect read_file("out/fold-2.csv") == "id,score\ng,1.5\n"
+
+    remove_file("out/fold-2.csv")
+    write_file("drift", "")
+    expect run_command("rerun out") == complete
+    expect_complete_results()
+  })
+}
+
+test "a logit rerun scores the missing folds, even while another's score is out of range"
+    with scenarios {
+  with_tool(() => {
+    write_file("drift", "g")
+    write_file("broken", "1 3")
+    result = run_command(start_in("out", :logit))
+    expect (result.exit_code, result.stdout) == (2, "")
+    remove_file("broken")
+    expect run_command("rerun out") == logit_refusal("g")
+    expect read_file("out/fold-1.csv") == "id,score\na,1\nd,0\n"
+  })
+}

@@ -63,6 +63,13 @@ fn row_of(record: Record, scored: Map<Fold, Scores>) -> Row {
   Row { fold: record.fold, is_positive: record.is_positive, score }
 }
 
+// Returns the id of the first record whose saved score is below 0 or above 1.
+pub fn first_out_of_range(records: [Record], scored: Map<Fold, Scores>) -> Text? {
+  records.first_where(
+    record => row_of(record, scored).score is some(raw) and (raw < 0.0 or raw > 1.0)
+  )?.id
+}
+
 pub fn Results.calibrated_count(self) -> Int {
   @outcomes.count(outcome => outcome is :calibrated(_))
 }

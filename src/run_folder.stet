@@ -152,7 +152,7 @@ pub fn RunFolder.remove_scores(self, batch: Batch) {
 }
 
 // This comes before any change to the scores, so that a crash can't leave stale results.
-fn RunFolder.remove_results(self) {
+pub fn RunFolder.remove_results(self) {
   claim if succeeds {
     is_removed(@calibrated_path()) and is_removed(@reliability_path())
   }

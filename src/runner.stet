@@ -1,10 +1,11 @@
 // Scores some of a run's folds, and then brings its results up to date.
 import system
 import ./folds { Fold }
+import ./maps { MapName }
 import ./records { Batch }
 import ./reliability
 import ./results
-import ./run_folder { RunFolder }
+import ./run_folder { RunFolder, Unusable }
 import ./scorer { Attempt, Scorer }
 import ./scores { Scores }
 
@@ -135,6 +136,11 @@ fn write_results(folder: RunFolder) -> Bool {
   }
 
   scored = read_all_scores(folder)
+  check_usable(folder.run.map, folder, scored) catch problem {
+    folder.remove_results()  // There may be some, if the scores were edited by hand.
+    fail problem
+  }
+
   all = folder.dataset.records
   found = results.compute(all, scored, folder.run.map)
   bins = reliability.tally(found.rows, found.outcomes, folder.run.bins)
@@ -157,6 +163,16 @@ fn write_results(folder: RunFolder) -> Bool {
 
   Console.print("calibrated {found.calibrated_count()} of {all.size} records")
   found.calibrated_count() == all.size
+}
+
+// Fails unless this map can be used with these scores.
+fn check_usable(map: MapName, folder: RunFolder, scored: Map<Fold, Scores>) {
+  if map is :logit and results.first_out_of_range(folder.dataset.records, scored) is some(id) {
+    fail Unusable {
+      name: "logit",
+      reason: "the score for the id {id} isn't between 0 and 1 (`crossfit remap` changes the map)",
+    }
+  }
 }
 
 fn read_all_scores(folder: RunFolder) -> Map<Fold, Scores> {
