@@ -10,9 +10,10 @@ import ./run_folder { RunFile, RunFolder, Unusable }
 import ./runner
 import ./scorer { CommandLine, JobCount, Scorer }
 
-// Scores and results change only through the functions whose claims say when they may.
+// Scores, the map and the results change only through the functions whose claims say when they may.
 claim never uses RunFolder.save_scores except [runner.record]
 claim never uses RunFolder.remove_scores except [runner.record]
+claim never uses RunFolder.save_map except [runner.remap]
 claim never uses RunFolder.save_results except [runner.write_results]
 claim never uses runner.record except [runner.score_and_calibrate]
 
@@ -22,6 +23,7 @@ claim never uses files except [
   io.lock,
   RunFolder.save_scores,
   RunFolder.remove_scores,
+  RunFolder.save_map,
   RunFolder.save_results,
   RunFolder.remove_results,
   Scorer.start,
@@ -39,6 +41,8 @@ type Action =
   | run(records: cli.File, folder: cli.File, command: CommandLine, NewRun)
   // score these folds again, or else those that are missing, and update the results
   | rerun(folder: cli.File, folds: List<Fold>)
+  // switch to the map platt, logit or isotonic, and update the results without scoring again
+  | remap(folder: cli.File, name: MapName)
 
 data NewRun {
   folds: FoldCount = 5,   // how many folds to make
@@ -79,6 +83,10 @@ fn perform(options: Options) -> Bool {
         batches_to_rerun(folder, named),
         options.scorer(folder.run.command),
       )
+    }
+    :remap(path, map) => {
+      var folder = run_folder.open(path.path())
+      runner.remap(edit folder, map)
     }
   }
 }

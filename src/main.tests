@@ -613,6 +613,7 @@ test "a logit run with scores out of range keeps them all, and leaves no results
     expect results_in("out") == (none, none)
     expect run_command("rerun out") == logit_refusal("r125")
     expect results_in("out") == (none, none)
+    expect run_command("remap out platt") == CommandResult { stdout: "calibrated 6 of 6 records\n" }
     expect Exec.calls.size == 2
   })
 }
@@ -650,5 +651,142 @@ test "a logit rerun scores the missing folds, even while another's score is out 
     remove_file("broken")
     expect run_command("rerun out") == logit_refusal("g")
     expect read_file("out/fold-1.csv") == "id,score\na,1\nd,0\n"
+  })
+}
+
+// All that a folder holds, apart from logs.
+fn files_in(folder: Str) -> List<Text?> {
+  names = ["records", "fold-1", "fold-2", "fold-3", "calibrated", "reliability"]
+  names.map(name => read_file("{folder}/{name}.csv")) + [read_file("{folder}/run.json")]
+}
+
+test "remap scores nothing, and otherwise does just what a fresh run with that map does"
+    with scenarios {
+  with_tool(() => {
+    (first, second) = (each(MapName.all), each(MapName.all))
+    write_file("in.csv", ten_records)
+    write_file("broken", each("", "2", "1 3"))
+    fresh = run_command(start_in("fresh", second))
+    _ = run_command(start_in("out", first))
+    remove_file("broken")
+
+    warnings = fresh.stderr.lines().filter(line => not line.contains("failed: the command"))
+    expect run_command("remap out {second}")
+      == CommandResult { ..fresh, stderr: warnings.map(line => "{line}\n").join("") }
+    expect files_in("out") == files_in("fresh")
+    expect Exec.calls.size == 6
+  })
+}
+
+test "remap warns of a flat map" with scenarios {
+  with_tool(() => {
+    write_file("in.csv", input.replace(",0,0", ",1,0"))
+    expect run_command(start).exit_code == 0
+    result = run_command("remap out {each(MapName.all)}")
+    expect (result.exit_code, result.stderr.count("has a flat map")) == (0, 3)
+  })
+}
+
+// Writes a folder from before there were maps. Fold 2 is missing, and most scores are out of range.
+fn write_old_folder() {
+  write_file("old/fold-1.csv", "id,score\ndiego,1.5\ned,0.25\nflo,3\njo,-3\nlu,-1.5\n")
+  write_file("old/fold-3.csv", "id,score\nbob,0.5\nivy,2\n")
+  write_file(
+    "old/records.csv",
+    "id,x,label\nann,-2.5,0\nbob,0.5,1\ncy,-1,0\ndiego,1.5,1\ned,0.25,0\nflo,3,1\ngus,-0.5,1\n"
+      + "hal,0.75,0\nivy,2,1\njo,-3,0\nkit,1,1\nlu,-1.5,0\n",
+  )
+  write_file(
+    "old/run.json",
+    `{"key": "000102030405060708090a0b0c0d0e0f", "folds": 3, "bins": 10, "command": ["sed", "1s/x/score/"], "records_sha256": "9d32540994e7309b464c8cab8cf398feadf488c1fd2a6610661c968b78b45a8e"}`,
+  )
+}
+
+test "an older folder can be remapped, but not to an unknown map or one that can't be used"
+    with scenarios {
+  with_tool(() => {
+    write_old_folder()
+    untouched = files_in("old")
+    expect run_command("remap old logit") == logit_refusal("diego")
+    expect files_in("old") == untouched
+
+    expect run_command("remap old isotonic") == CommandResult {
+      exit_code: 1,
+      stdout: "calibrated 7 of 12 records\n",
+      stderr: """
+        crossfit: fold 1 has a flat map, since the other folds' scores don't rise with their labels
+        crossfit: missing folds: 2 (`crossfit rerun` tries them again)
+
+        """,
+    }
+
+    remapped = files_in("old")
+    for name in ["logit", "raw", "Platt", ""] {
+      result = run_command("remap old {name}".trim())
+      expect (result.exit_code, result.stdout) == (2, "")
+      expect files_in("old") == remapped
+    }
+  })
+}
+
+// Makes a run in the folder out, and then damages one of its files.
+fn each_damaged_folder() {
+  expect run_command(start) == complete
+  (name, text) = each(
+    ("fold-3.csv", "id,score\nb,1\n"),
+    ("records.csv", input.replace("a,1,1", "a,1,0")),
+    ("run.json", "\{}"),
+    ("run.json", read_file("out/run.json")?.replace("platt", "spline") else panic("it's saved")),
+  )
+
+  write_file("out/{name}", text)
+}
+
+test "remap refuses a damaged folder, and changes nothing" with scenarios {
+  with_tool(() => {
+    each_damaged_folder()
+    before = files_in("out")
+    result = run_command("remap out isotonic")
+    expect (result.exit_code, result.stdout) == (2, "")
+    expect files_in("out") == before
+  })
+}
+
+test "a crash or a disk failure in a remap leaves no results from a map that isn't the saved one"
+    with scenarios {
+  with_tool(() => {
+    write_file("in.csv", ten_records)
+    for map in [MapName.platt, :isotonic] { _ = run_command(start_in(map.name, map)) }
+    _ = run_command(start)
+
+    // The next command may be interrupted too, before the first one's changes are durable.
+    next = each("rerun out", "remap out isotonic", "remap out platt")
+    simulate(() => {
+      _ = run_command("remap out isotonic")
+      _ = run_command(next)
+    })
+
+    saved = if read_file("out/run.json") == read_file("platt/run.json") {
+      "platt"
+    } else {
+      "isotonic"
+    }
+
+    for name in ["calibrated.csv", "reliability.csv"] {
+      if read_file("out/{name}") is some(text) { expect text == read_file("{saved}/{name}") }
+    }
+
+    expect run_command("rerun out").exit_code == 0
+    expect files_in("out") == files_in(saved)
+  })
+}
+
+test "a remap and another command at once act as if one ran after the other" with scenarios {
+  with_tool(() => {
+    write_file("in.csv", ten_records)
+    write_file("broken", "1")
+    _ = run_command(start)
+    remove_file("broken")
+    check_concurrent("remap out isotonic", each("remap out logit", "rerun out"))
   })
 }

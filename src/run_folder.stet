@@ -24,6 +24,8 @@ RunFile is Json { is_saved = true }
 
 pub fn RunFile.split(self) -> Split { Split { key: @key, count: @folds } }
 
+fn RunFile.to_json(self) -> Text { json.pretty(json.encode(self)) + "\n" }
+
 pub fn digest(records_text: Str) -> Text { codec.hex(sha256.sha256(records_text)) }
 
 // Other commands on the same folder wait for as long as this value exists.
@@ -74,7 +76,7 @@ pub fn create(
   }
 
   io.save("{path}/records.csv", records_text)
-  io.save_new(run_path(path), json.pretty(json.encode(run)) + "\n")
+  io.save_new(run_path(path), run.to_json())
   RunFolder { path, run, dataset, _lock: lock }
 }
 
@@ -151,7 +153,14 @@ pub fn RunFolder.remove_scores(self, batch: Batch) {
   io.remove(@scores_path(batch.fold))
 }
 
-// This comes before any change to the scores, so that a crash can't leave stale results.
+pub fn RunFolder.save_map(edit self, map: MapName) {
+  @remove_results()
+  run = RunFile { ..@run, map }
+  io.save(run_path(@path), run.to_json())
+  @run = run
+}
+
+// This comes before any change to the scores or the map, so a crash can't leave stale results.
 pub fn RunFolder.remove_results(self) {
   claim if succeeds {
     is_removed(@calibrated_path()) and is_removed(@reliability_path())

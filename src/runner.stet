@@ -1,4 +1,4 @@
-// Scores some of a run's folds, and then brings its results up to date.
+// Scores some of a run's folds or changes its map, and then brings its results up to date.
 import system
 import ./folds { Fold }
 import ./maps { MapName }
@@ -32,6 +32,13 @@ pub fn score_and_calibrate(folder: RunFolder, batches: [Batch], using: Scorer) -
   is_reproduced = score(folder, batches, using)
   is_complete = write_results(folder)
   is_complete and is_reproduced
+}
+
+// Returns true if every record is now calibrated.
+pub fn remap(edit folder: RunFolder, map: MapName) -> Bool {
+  check_usable(map, folder, read_all_scores(folder))
+  folder.save_map(map)
+  write_results(folder)
 }
 
 // Returns false if any fold keeps scores that its attempt didn't reproduce.
