@@ -43,6 +43,8 @@ type Action =
   | rerun(folder: cli.File, folds: List<Fold>)
   // switch to the map platt, logit or isotonic, and update the results without scoring again
   | remap(folder: cli.File, name: MapName)
+  // print the log loss and the Brier score of the raw scores, and of each map
+  | compare(folder: cli.File)
 
 data NewRun {
   folds: FoldCount = 5,   // how many folds to make
@@ -88,6 +90,7 @@ fn perform(options: Options) -> Bool {
       var folder = run_folder.open(path.path())
       runner.remap(edit folder, map)
     }
+    :compare(path) => runner.compare(run_folder.open(path.path()))
   }
 }
 

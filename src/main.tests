@@ -2,7 +2,8 @@
 import exec
 import tasks
 import server/scenarios {
-  CommandResult, check_concurrent, read_file, remove_file, run_command, write_file,
+  CommandResult, check_concurrent, read_file, remove_file, run_command, start_command, wait,
+  write_file,
 }
 
 // With this key, a and d are in fold 1, g is in fold 2, and b and c are in fold 3.
@@ -742,11 +743,11 @@ fn each_damaged_folder() {
   write_file("out/{name}", text)
 }
 
-test "remap refuses a damaged folder, and changes nothing" with scenarios {
+test "remap and compare refuse a damaged folder, and change nothing" with scenarios {
   with_tool(() => {
     each_damaged_folder()
     before = files_in("out")
-    result = run_command("remap out isotonic")
+    result = run_command(each("remap out isotonic", "compare out"))
     expect (result.exit_code, result.stdout) == (2, "")
     expect files_in("out") == before
   })
@@ -787,6 +788,66 @@ test "a remap and another command at once act as if one ran after the other" wit
     write_file("broken", "1")
     _ = run_command(start)
     remove_file("broken")
-    check_concurrent("remap out isotonic", each("remap out logit", "rerun out"))
+    check_concurrent("remap out isotonic", each("remap out logit", "rerun out", "compare out"))
+  })
+}
+
+test "compare prints the same table whichever map is saved, and changes nothing" with scenarios {
+  with_tool(() => {
+    write_file("in.csv", ten_records)
+    expect run_command("{in_halves} --map {each(MapName.all)} -- model") == all_ten
+    before = files_in("out")
+    expect run_command("compare out") == CommandResult {
+      stdout: """
+        map,records,log_loss,brier
+        raw,10,0.421705,0.141250
+        platt,10,0.495315,0.163482
+        logit,10,0.580689,0.203840
+        isotonic,10,0.648987,0.229500
+
+        """,
+    }
+
+    expect files_in("out") == before
+    expect Exec.calls.size == 2
+  })
+}
+
+test "compare leaves out a missing fold, and maps that can't take the scores" with scenarios {
+  with_tool(() => {
+    write_old_folder()
+    before = files_in("old")
+    expect run_command("compare old") == CommandResult {
+      exit_code: 1,
+      stdout: """
+        map,records,log_loss,brier
+        raw,7,,
+        platt,7,0.852816,0.320012
+        logit,7,,
+        isotonic,7,0.947338,0.359286
+
+        """,
+    }
+
+    expect files_in("old") == before
+  })
+}
+
+test "compare works on a logit run that was refused" with scenarios {
+  with_tool(() => {
+    write_file("in.csv", two_out_of_range)
+    expect run_command("{in_halves} --map logit -- model").exit_code == 2
+    result = run_command("compare out")
+    expect result.exit_code == 0 and result.stdout.contains("\nlogit,6,,\n")
+  })
+}
+
+test "remap and compare wait for a run that's still scoring" with scenarios {
+  with_tool(() => {
+    write_file("slow", "2")
+    _run = start_command(start)
+    wait(5s)
+    result = run_command(each("remap out isotonic", "compare out"))
+    expect (result.exit_code, result.stderr) == (0, "")
   })
 }

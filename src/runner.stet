@@ -1,5 +1,6 @@
-// Scores some of a run's folds or changes its map, and then brings its results up to date.
+// The commands' work on a run: scoring its folds, changing its map, and comparing the maps.
 import system
+import ./comparison
 import ./folds { Fold }
 import ./maps { MapName }
 import ./records { Batch }
@@ -39,6 +40,16 @@ pub fn remap(edit folder: RunFolder, map: MapName) -> Bool {
   check_usable(map, folder, read_all_scores(folder))
   folder.save_map(map)
   write_results(folder)
+}
+
+// Returns true if every record is counted.
+pub fn compare(folder: RunFolder) -> Bool {
+  claim never uses files except [files.read]
+  claim never uses programs
+
+  found = comparison.compare(folder.dataset.records, read_all_scores(folder))
+  Console.print(found.to_csv().trim_end())
+  found.counted == folder.dataset.records.size
 }
 
 // Returns false if any fold keeps scores that its attempt didn't reproduce.
