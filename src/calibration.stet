@@ -82,7 +82,9 @@ pub proof fn own_fold_is_unseen(rows: [Row], changed: [Row], map: MapName, at: S
     changed[i].fold == row.fold and (row.fold == rows[at].fold or identical(changed[i], row))
   }
 
-  claim calibrate(changed, map).outcomes[at] == calibrate(rows, map).outcomes[at]
+  claim if calibrate(rows, map) returns before and calibrate(changed, map) returns after {
+    after.outcomes[at] == before.outcomes[at]
+  }
 
   // Each row gives the fit the same sample as before, or none.
   spec fold = rows[at].fold

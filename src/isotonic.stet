@@ -64,9 +64,17 @@ fn ranked(samples: [Sample], order: [Int]) -> List<Ranked> {
 data Rise { rank: Int, probability: Probability }
 
 fn rises(samples: [Ranked]) -> List<Rise> {
+  claim result.is_empty() == samples.is_empty()
+  claim every rise in result { 0 <= rise.rank < samples.size }
+  claim result.sorted((a, b) => a.probability < b.probability)
+
   all = Pool { start: 0, size: samples.size, positives: samples.count(one => one.is_positive) }
   var found = List<Rise>()
-  for pool in pools_of(samples) {
+  for at, pool in pools_of(samples) {
+    invariant found.is_empty() == (at == 0)
+    invariant every rise in found { 0 <= rise.rank < samples.size }
+    invariant found.sorted((a, b) => a.probability < b.probability)
+
     // Pools that round to the same probability make one stair.
     probability = pool.mean_target(all)
     if found.last() is some(last) and probability <= last.probability { continue }
@@ -82,14 +90,24 @@ data Pool { start: Int, size: Int, positives: Int }
 // Pools neighbors until each pool has a higher share of positives than the one before. A mean
 // target rises with that share, so the pools can be found in whole numbers.
 fn pools_of(samples: [Ranked]) -> List<Pool> {
+  claim result.is_empty() == samples.is_empty()
+  claim every pool in result { 0 <= pool.start < samples.size }
+
   var pools = List<Pool>(), current = Pool { start: 0, size: 0, positives: 0 }
   for rank, sample in samples {
+    invariant 0 <= current.start <= rank
+    invariant every pool in pools { 0 <= pool.start < rank }
+    invariant if rank == samples.size { pools.is_empty() == samples.is_empty() }
+
     current.size += 1
     if sample.is_positive { current.positives += 1 }
 
     // A tie has to be whole before its share can be compared.
     if samples.get(rank + 1) is some(next) and next.is_tied { continue }
     while pools.last() is some(last) and not current.is_above(last) {
+      invariant 0 <= current.start <= rank
+      invariant every pool in pools { 0 <= pool.start < rank }
+
       current = last.joined(current)
       _ = pools.pop()
     }

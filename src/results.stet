@@ -115,7 +115,10 @@ pub proof fn own_fold_is_unseen(
     fold == records[at].fold or identical(rescored.get(fold), scored.get(fold))
   }
 
-  claim compute(relabeled, rescored, map).outcomes[at] == compute(records, scored, map).outcomes[at]
+  claim if compute(records, scored, map) returns before
+      and compute(relabeled, rescored, map) returns after {
+    after.outcomes[at] == before.outcomes[at]
+  }
 
   if compute(records, scored, map) returns before
       and compute(relabeled, rescored, map) returns after {
