@@ -1,6 +1,7 @@
 // Calibrates each fold with a map that's fitted on the other folds.
 import ./curve { Probability }
 import ./folds { Fold }
+import ./isotonic
 import ./maps { FittedMap, MapName }
 import ./platt { Sample }
 
@@ -109,5 +110,81 @@ pub proof fn order_is_kept(rows: [Row], map: MapName, lower: Size, higher: Size)
       and rows[lower].score is some(low)
       and rows[higher].score is some(high) {
     maps.never_decreases(fitted, low, high)
+  }
+}
+
+// Whether a pair of scores compares as another pair does. A missing score has to be missing in
+// both.
+pub spec fn compare_alike(a: F64?, b: F64?, new_a: F64?, new_b: F64?) -> Bool {
+  match (a, b, new_a, new_b) {
+    (some(x), some(y), some(new_x), some(new_y)) =>
+      not x.is_nan() and not new_x.is_nan() and (x <= y) == (new_x <= new_y)
+    else => (a is none) == (new_a is none) and (b is none) == (new_b is none)
+  }
+}
+
+// The rows differ only in their scores, which have the same order and the same ties.
+pub spec fn are_ranked_alike(rows: [Row], changed: [Row]) -> Bool {
+  changed.size == rows.size and every i in 0..rows.size {
+    changed[i].fold == rows[i].fold
+      and changed[i].is_positive == rows[i].is_positive
+      and (changed[i].score is none) == (rows[i].score is none)
+      and every j in 0..rows.size {
+        compare_alike(rows[i].score, rows[j].score, changed[i].score, changed[j].score)
+      }
+  }
+}
+
+// An isotonic outcome depends only on the order of the scores.
+pub proof fn only_order_matters(rows: [Row], changed: [Row], at: Size) {
+  require are_ranked_alike(rows, changed), at < rows.size
+
+  claim if calibrate(rows, :isotonic) returns before
+      and calibrate(changed, :isotonic) returns after {
+    after.outcomes[at] == before.outcomes[at]
+  }
+
+  spec fold = rows[at].fold
+  if rows[at].score is some(x) and changed[at].score is some(y) {
+    spec first = samples_outside(fold, rows)
+    spec second = samples_outside(fold, changed)
+    samples_have_sources(fold, rows)
+    samples_have_sources(fold, changed)
+    sources_agree(fold, rows, changed)
+    prove isotonic.are_placed_alike(first, x, second, y)
+    prove isotonic.are_ranked_alike(first, second)
+    isotonic.only_order_matters(first, x, second, y)
+  }
+}
+
+// The positions of the rows that give this fold's fit a sample.
+spec fn sources(fold: Int, rows: [Row]) -> [Int] {
+  claim every at in result { 0 <= at < rows.size }
+
+  last = rows.last() else return []
+  earlier = sources(fold, rows[..rows.size - 1])
+  if last.fold != fold and last.score is not none { earlier + [rows.size - 1] } else { earlier }
+}
+
+proof fn samples_have_sources(fold: Fold, rows: [Row]) {
+  spec samples = rows.filter_map(row => sample_outside(fold, row))
+  claim samples.size == sources(fold, rows).size
+  claim every i in 0..samples.size {
+    identical(sample_outside(fold, rows[sources(fold, rows)[i]]), samples[i])
+  }
+
+  if rows.size > 0 { samples_have_sources(fold, rows[..rows.size - 1]) }
+}
+
+proof fn sources_agree(fold: Fold, rows: [Row], changed: [Row]) {
+  require changed.size == rows.size
+  require every i in 0..rows.size {
+    changed[i].fold == rows[i].fold and (changed[i].score is none) == (rows[i].score is none)
+  }
+
+  claim sources(fold, changed) == sources(fold, rows)
+
+  if rows.size > 0 {
+    sources_agree(fold, rows[..rows.size - 1], changed[..rows.size - 1])
   }
 }

@@ -45,9 +45,23 @@ pub fn fit(samples: [Sample]) -> Staircase? uses nothing {
 
 // Returns the samples' positions, from the lowest score to the highest.
 fn ascending(samples: [Sample]) -> List<Int> {
+  claim result.size == samples.size and is_permutation(result, range_list(0, samples.size))
+  claim every at in result { 0 <= at < samples.size }
+  claim if every sample in samples { not sample.score.is_nan() } {
+    every j in 0..result.size {
+      every i in 0..j { goes_before(samples, result[i], result[j]) }
+    }
+  }
+
   var order = List.filled_by(samples.size, at => at)
   order.sort_with((a, b) => samples[a].score < samples[b].score)
   order
+}
+
+spec fn goes_before(samples: [Sample], a: Int, b: Int) -> Bool {
+  samples.get(a) is some(one)
+    and samples.get(b) is some(other)
+    and (one.score < other.score or (one.score == other.score and a < b))
 }
 
 // All that the fit knows of a sample, besides its rank. `is_tied` compares it with the one before.
@@ -157,5 +171,70 @@ proof fn search_keeps_order(fitted: Staircase, lower: F64, higher: F64, low: Int
     middle = (low + high + 1) / 2
     search_keeps_order(fitted, lower, higher, middle, high)
     search_keeps_order(fitted, lower, higher, low, middle - 1)
+  }
+}
+
+// The two lists have the same labels, and their scores have the same order and the same ties.
+pub spec fn are_ranked_alike(first: [Sample], second: [Sample]) -> Bool {
+  first.size == second.size and every i in 0..first.size {
+    first[i].is_positive == second[i].is_positive
+      and not first[i].score.is_nan()
+      and not second[i].score.is_nan()
+      and every j in 0..first.size {
+        (first[i].score <= first[j].score) == (second[i].score <= second[j].score)
+      }
+  }
+}
+
+// `x` has the same place among the first list's scores as `y` has among the second's.
+pub spec fn are_placed_alike(first: [Sample], x: F64, second: [Sample], y: F64) -> Bool {
+  first.size == second.size
+    and every i in 0..first.size { (first[i].score <= x) == (second[i].score <= y) }
+}
+
+// A probability depends only on the order of the scores.
+pub proof fn only_order_matters(first: [Sample], x: F64, second: [Sample], y: F64) {
+  require are_ranked_alike(first, second), are_placed_alike(first, x, second, y)
+
+  claim if fit(first) returns some(one) and fit(second) returns some(other) {
+    one.probability(x) == other.probability(y)
+  }
+
+  if fit(first) returns some(one) and fit(second) returns some(other) {
+    sorts_alike(first, second)
+    spec order = ascending(first)
+    prove ascending(second) == order
+    prove ranked(second, order) == ranked(first, order)
+    prove one.stairs.size == other.stairs.size
+    prove every i in 0..one.stairs.size { one.stairs[i].probability == other.stairs[i].probability }
+    prove every i in 0..one.stairs.size { (one.stairs[i].from <= x) == (other.stairs[i].from <= y) }
+    searches_alike(one, x, other, y, 0, one.stairs.size - 1)
+  }
+}
+
+proof fn sorts_alike(first: [Sample], second: [Sample]) {
+  require are_ranked_alike(first, second)
+
+  claim if ascending(first) returns one and ascending(second) returns other { one == other }
+
+  if ascending(first) returns one and ascending(second) returns other {
+    prove one.sorted((a, b) => goes_before(first, a, b))
+    prove every i in 1..other.size { goes_before(second, other[i - 1], other[i]) }
+    prove every i in 1..other.size { goes_before(first, other[i - 1], other[i]) }
+    permutation_sorted(one, other, (a, b) => goes_before(first, a, b))
+  }
+}
+
+proof fn searches_alike(one: Staircase, x: F64, other: Staircase, y: F64, low: Int, high: Int) {
+  require one.stairs.size == other.stairs.size, 0 <= low <= high < one.stairs.size
+  require every i in 0..one.stairs.size { (one.stairs[i].from <= x) == (other.stairs[i].from <= y) }
+  decreases high - low
+
+  claim one.highest_stair(x, low, high) == other.highest_stair(y, low, high)
+
+  if low < high {
+    middle = (low + high + 1) / 2
+    searches_alike(one, x, other, y, middle, high)
+    searches_alike(one, x, other, y, low, middle - 1)
   }
 }

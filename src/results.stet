@@ -149,3 +149,33 @@ pub proof fn order_is_kept(
     calibration.order_is_kept(found.rows, map, lower, higher)
   }
 }
+
+// Changing the saved scores in any way that keeps their order and ties changes no isotonic outcome.
+pub proof fn only_order_matters(
+  records: [Record],
+  scored: Map<Fold, Scores>,
+  rescored: Map<Fold, Scores>,
+  at: Size,
+) {
+  require are_whole_folds(records, scored), are_whole_folds(records, rescored), at < records.size
+  require every a in records {
+    every b in records {
+      calibration.compare_alike(
+        score_of(a, scored),
+        score_of(b, scored),
+        score_of(a, rescored),
+        score_of(b, rescored),
+      )
+    }
+  }
+
+  claim if compute(records, scored, :isotonic) returns before
+      and compute(records, rescored, :isotonic) returns after {
+    after.outcomes[at] == before.outcomes[at]
+  }
+
+  if compute(records, scored, :isotonic) returns before
+      and compute(records, rescored, :isotonic) returns after {
+    calibration.only_order_matters(before.rows, after.rows, at)
+  }
+}
