@@ -15,6 +15,14 @@ claim never uses RunFolder.save_scores except [runner.record]
 claim never uses RunFolder.remove_scores except [runner.record]
 claim never uses RunFolder.save_map except [runner.remap]
 claim never uses RunFolder.save_results except [runner.write_results]
+
+claim never uses RunFolder.remove_results except [
+  RunFolder.save_scores,
+  RunFolder.remove_scores,
+  RunFolder.save_map,
+  runner.write_results,
+]
+
 claim never uses runner.record except [runner.score_and_calibrate]
 
 claim never uses files except [

@@ -154,6 +154,20 @@ pub fn RunFolder.remove_scores(self, batch: Batch) {
 }
 
 pub fn RunFolder.save_map(edit self, map: MapName) {
+  // The old map's results go first, and the new map is on disk before any are worked out from it.
+  claim before io.save(path, _, is_durable) {
+    path == run_path(old @path) and is_durable and RunFolder.remove_results returned _
+  }
+
+  // Only the map changes, and what's saved is the run that's used from now on.
+  claim if succeeds {
+    identical(@run, RunFile { ..old @run, map })
+      and last io.save(_, contents, _) returned _
+      and contents == @run.to_json().bytes
+  }
+
+  claim never uses files except [io.save, RunFolder.remove_results]
+
   @remove_results()
   run = RunFile { ..@run, map }
   io.save(run_path(@path), run.to_json())

@@ -37,6 +37,20 @@ pub fn score_and_calibrate(folder: RunFolder, batches: [Batch], using: Scorer) -
 
 // Returns true if every record is now calibrated.
 pub fn remap(edit folder: RunFolder, map: MapName) -> Bool {
+  // Nothing changes until every fold's scores have been read, and found to suit the new map.
+  claim before RunFolder.save_map(_, saving) {
+    saving == map and last read_all_scores returned scored and is_usable(map, old folder, scored)
+  }
+
+  // The results are written for the new map, once it's saved.
+  claim before write_results(given) { RunFolder.save_map returned _ and given.run.map == map }
+  claim if succeeds {
+    last write_results returned is_complete and result == is_complete
+  }
+
+  claim never uses files except [files.read, RunFolder.save_map, write_results]
+  claim never uses programs
+
   check_usable(map, folder, read_all_scores(folder))
   folder.save_map(map)
   write_results(folder)
@@ -136,6 +150,9 @@ fn write_results(folder: RunFolder) -> Bool {
       and identical(scored, saved)
   }
 
+  // Nothing is calibrated with a map that can't be used.
+  claim before results.compute(_, scored, map) { is_usable(map, folder, scored) }
+
   // Both files are made from that one calculation.
   claim before RunFolder.save_results(_, calibrated_csv, reliability_csv) {
     last results.compute returned found
@@ -183,8 +200,13 @@ fn write_results(folder: RunFolder) -> Bool {
   found.calibrated_count() == all.size
 }
 
-// Fails unless this map can be used with these scores.
+spec fn is_usable(map: MapName, folder: RunFolder, scored: Map<Fold, Scores>) -> Bool {
+  map != :logit or not folder.dataset.records.any(record => results.is_out_of_range(record, scored))
+}
+
 fn check_usable(map: MapName, folder: RunFolder, scored: Map<Fold, Scores>) {
+  claim succeeds == is_usable(map, folder, scored)
+
   if map is :logit and results.first_out_of_range(folder.dataset.records, scored) is some(id) {
     fail Unusable {
       name: "logit",
