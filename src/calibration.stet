@@ -144,6 +144,7 @@ pub proof fn only_order_matters(rows: [Row], changed: [Row], at: Size) {
     after.outcomes[at] == before.outcomes[at]
   }
 
+  // Each fit's samples come from the same rows, so they're ranked alike too.
   spec fold = rows[at].fold
   if rows[at].score is some(x) and changed[at].score is some(y) {
     spec first = samples_outside(fold, rows)

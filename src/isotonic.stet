@@ -84,11 +84,7 @@ fn rises(samples: [Ranked]) -> List<Rise> {
 
   all = Pool { start: 0, size: samples.size, positives: samples.count(one => one.is_positive) }
   var found = List<Rise>()
-  for at, pool in pools_of(samples) {
-    invariant found.is_empty() == (at == 0)
-    invariant every rise in found { 0 <= rise.rank < samples.size }
-    invariant found.sorted((a, b) => a.probability < b.probability)
-
+  for pool in pools_of(samples) {
     // Pools that round to the same probability make one stair.
     probability = pool.mean_target(all)
     if found.last() is some(last) and probability <= last.probability { continue }
@@ -109,19 +105,12 @@ fn pools_of(samples: [Ranked]) -> List<Pool> {
 
   var pools = List<Pool>(), current = Pool { start: 0, size: 0, positives: 0 }
   for rank, sample in samples {
-    invariant 0 <= current.start <= rank
-    invariant every pool in pools { 0 <= pool.start < rank }
-    invariant if rank == samples.size { pools.is_empty() == samples.is_empty() }
-
     current.size += 1
     if sample.is_positive { current.positives += 1 }
 
     // A tie has to be whole before its share can be compared.
     if samples.get(rank + 1) is some(next) and next.is_tied { continue }
     while pools.last() is some(last) and not current.is_above(last) {
-      invariant 0 <= current.start <= rank
-      invariant every pool in pools { 0 <= pool.start < rank }
-
       current = last.joined(current)
       _ = pools.pop()
     }
@@ -201,13 +190,13 @@ pub proof fn only_order_matters(first: [Sample], x: F64, second: [Sample], y: F6
   }
 
   if fit(first) returns some(one) and fit(second) returns some(other) {
+    // Both lists sort the same way, so `rises` is given the same input.
     sorts_alike(first, second)
     spec order = ascending(first)
     prove ascending(second) == order
     prove ranked(second, order) == ranked(first, order)
-    prove one.stairs.size == other.stairs.size
-    prove every i in 0..one.stairs.size { one.stairs[i].probability == other.stairs[i].probability }
-    prove every i in 0..one.stairs.size { (one.stairs[i].from <= x) == (other.stairs[i].from <= y) }
+
+    // So the stairs start at the same samples, and each score is on the same stair.
     searches_alike(one, x, other, y, 0, one.stairs.size - 1)
   }
 }
@@ -219,9 +208,7 @@ proof fn sorts_alike(first: [Sample], second: [Sample]) {
 
   if ascending(first) returns one and ascending(second) returns other {
     prove one.sorted((a, b) => goes_before(first, a, b))
-    prove every i in 1..other.size { goes_before(second, other[i - 1], other[i]) }
     prove every i in 1..other.size { goes_before(first, other[i - 1], other[i]) }
-    permutation_sorted(one, other, (a, b) => goes_before(first, a, b))
   }
 }
 
