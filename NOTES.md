@@ -31,27 +31,24 @@
 - Saved scores have no checksum. A fold-N.csv that's edited by hand is used without a warning until that fold is rerun.
 
 ### Maps
-- `run --map NAME` saves the map with the run, and `rerun` uses it. `platt` is the default, and is the map of a folder that names none.
+- A folder whose run.json names no map uses `platt`.
 - While a fold is missing, the others are calibrated on the folds that have scores. Their probabilities change when it's rerun.
 - Every fit aims at Platt's targets, (n + 1) / (n + 2) for n positives and 1 / (n + 2) for n negatives.
 - `platt` is the best logistic curve on the scores, even if one far score leaves it nearly flat. There's no warning unless it's exactly flat.
-- `logit` is the same fit on ln(s / (1 − s)), where s is the score, held between 0.000001 and 0.999999.
-- `isotonic` is the least-squares fit that never decreases, with equal scores sharing one value. A score gets the value of the highest fitted score at or below it, or of the lowest if there's none. An exact half of a millionth is rounded up.
+- Under `isotonic`, equal scores share one value. A score gets the value of the highest fitted score at or below it, or of the lowest if there's none. An exact half of a millionth is rounded up.
 - If the other folds' scores don't rise with their labels, a fold's map is flat. That gives a warning, and the exit code is still 0. An isotonic map is flat if all its rounded values are equal.
 - `logit` can't be used while any saved score is below 0 or above 1. `run` and `rerun` then keep all the scores, leave no results, print nothing on standard output, and exit with 2. The message names the first such record, in the records' order.
-- `remap FOLDER NAME` saves that map, and rewrites both results from the saved scores. It never runs the command, and it prints, warns and exits as `run` does. An unknown name, a damaged folder or a `logit` that can't be used exits with 2, and changes nothing.
+- Given an unknown name, a damaged folder or a `logit` that can't be used, `remap` exits with 2, and changes nothing.
 
 ### Results
 - Probabilities are rounded to six places, so one can be exactly 0 or 1.
 - Bins are of equal width, and there are at most a million. Each includes its lower edge, and the last includes 1. An empty bin has a blank mean and rate.
-- Results list the records in the order of the input, with their raw scores under every map.
+- Results list the records in the order of the input.
 
 ### Comparing
-- `compare FOLDER` runs no command and changes no file. It prints `map,records,log_loss,brier` for `raw`, `platt`, `logit` and `isotonic`, whichever map is saved.
 - Every row counts and measures just the records that `platt` would calibrate. A map's row uses the six-place probabilities that it would write, and `raw` uses the scores.
 - Log loss is the mean of −ln q, where q is the probability given to the true label, or 0.000001 if that's more. Brier is the mean of (probability − label)². Both are worked out in floats and rounded to six places, so an exact half may go either way.
 - Both are blank if no record is counted, and for `raw` and `logit` if any saved score is below 0 or above 1.
-- It exits with 0 if every record is counted, with 1 if not, and with 2 for a damaged folder.
 
 ### The folder
 - If any fold-N.csv is damaged or lacks its last line ending, `rerun`, `remap` and `compare` are refused before they run or change anything.

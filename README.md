@@ -1,6 +1,6 @@
 # crossfit
 
-Turns a model's raw scores into probabilities, without calibrating any record by a fit that saw it. It splits the records into folds by a keyed hash of their ids, and runs your scoring command once for each fold, in parallel. Each fold is then calibrated by a logistic curve (Platt scaling) that's fitted on the other folds.
+Turns a model's raw scores into probabilities, without calibrating any record by a fit that saw it. It splits the records into folds by a keyed hash of their ids, and runs your scoring command once for each fold, in parallel. Each fold is then calibrated by a map that's fitted on the other folds: a logistic curve (Platt scaling), or one of two others.
 
 ## Running it
 Build it with `stet release -o out/crossfit`, and put out/ on your PATH. In this example, the "model" just renames the column x to score.
@@ -8,42 +8,60 @@ Build it with `stet release -o out/crossfit`, and put out/ on your PATH. In this
     awk 'BEGIN { print "id,x,label"; for (i = 0; i < 1000; i++) print "r" i "," i "," (rand() < i / 1000) }' > records.csv
     crossfit run records.csv demo --folds 5 -- sed 1s/x/score/
     cat demo/reliability.csv
-    crossfit rerun demo      # scores the folds that are missing, if any
-    crossfit rerun demo 2    # scores fold 2 again
+    crossfit rerun demo            # scores the folds that are missing, if any
+    crossfit rerun demo 2          # scores fold 2 again
+    crossfit compare demo          # prints each map's log loss and Brier score
+    crossfit remap demo isotonic   # switches the map, without scoring again
 
 **The records** are CSV, with a unique `id`, a `label` of 0 or 1, and any other columns.
 
 **The scoring command** gets one fold's records on standard input, as CSV with a header and without `label`. CROSSFIT_FOLD holds the fold's number, from 1. It has to print CSV with the columns `id` and `score`, with one finite score for each record in any order, and exit with 0. Anything else fails the fold. It runs in the current folder, so rerun from where you ran. A rerun runs the command in run.json, so only rerun a folder that you trust.
 
-**The scores** should be on a scale like a log-odds or a probability. A few that are far beyond the rest can leave the curve nearly flat, with no warning. So take the logarithm of odds, and don't use a huge number to stand for "unknown".
-
 | Option | Default | |
 |-|-|-|
 | `--folds N` | 5 | At least 2, and no more than there are records |
 | `--bins N` | 10 | The rows of the reliability table |
+| `--map NAME` | platt | `platt`, `logit` or `isotonic`. It's saved, and `rerun` uses it |
 | `--key HEX` | random | The key from another run, to get the same folds |
 | `--jobs N` | 32 | How many folds run at once. It isn't saved, and `rerun` takes it too |
 | `--timeout TIME` | none | For each fold, as in `30m`. It isn't saved, and `rerun` takes it too |
 
 | In the run's folder | |
 |-|-|
-| calibrated.csv | Each record's id, fold, label, score, probability and status. The status is `calibrated`, `missing` if its fold has no scores, or `uncalibrated` if no other fold has any |
+| calibrated.csv | Each record's id, fold, label, raw score, probability and status. The status is `calibrated`, `missing` if its fold has no scores, or `uncalibrated` if no other fold has any |
 | reliability.csv | For each bin of probabilities, its records, positives, mean probability and observed rate |
-| run.json, records.csv | The key, the settings and the command, and a copy of the records |
+| run.json, records.csv | The key, the map, the other settings and the command, and a copy of the records |
 | fold-N.csv, fold-N.log | A fold's raw scores, and the standard error of its latest attempt |
 
-It exits with 0 if every record is calibrated, with 1 if some aren't or a rerun didn't reproduce a fold's saved scores, and with 2 for bad arguments, bad input or a file error.
+It exits with 0 if every record is calibrated, with 1 if some aren't or a rerun didn't reproduce a fold's saved scores, and with 2 for bad arguments, bad input, a `logit` that can't be used or a file error.
+
+## Choosing a map
+| Map | What it fits | Use it for |
+|-|-|-|
+| `platt` | A logistic curve on the score | Scores like a log-odds or a margin. It can make true probabilities worse |
+| `logit` | The same curve on ln(s / (1 − s)), where s is the score, held between 0.000001 and 0.999999 | Scores that are probabilities. It can't be used while any saved score is below 0 or above 1 |
+| `isotonic` | The least-squares staircase that never decreases | Scores on any scale, since only their order matters. It needs more records than a curve does |
+
+Under `platt`, a few scores that are far beyond the rest can leave the curve nearly flat, with no warning. So take the logarithm of odds, and don't use a huge number to stand for "unknown".
+
+`crossfit compare FOLDER` runs no command and changes no file. It prints CSV with the header `map,records,log_loss,brier`, and the rows `raw`, `platt`, `logit` and `isotonic`, whichever map is saved. Lower figures are better. It exits with 0 if every record is counted, with 1 if not, and with 2 for a damaged folder.
+
+`crossfit remap FOLDER NAME` saves that map, and rewrites both results from the saved scores. It never runs the scoring command, so missing folds stay missing. It prints, warns and exits as `run` does.
 
 ## What's proved
-These hold for every calculation that finishes. Each says where its proof stops.
+These hold under every map, for every calculation that finishes. Each says where its proof stops.
 - **A record's own fold is unseen.** Its probability doesn't depend on its own label, or on any other label or saved score in its fold. That's proved from the records and scores as they were read, up to the probability that's handed to the CSV writer.
-- **Order is kept.** Within a fold, a higher saved score never gets a lower probability, even with rounding. Every probability is between 0 and 1. A flat curve would meet this too, and so would a wrong one: how well the curve fits is only tested.
+- **Order is kept.** Within a fold, a higher saved score never gets a lower probability, even with rounding. Every probability is between 0 and 1. A flat map would meet this too, and so would a wrong one: how well a map fits is only tested.
+- **Isotonic uses only the order.** Changing the saved scores in any way that keeps their order and ties changes no isotonic probability. That's proved from the scores as they were read, as floats.
+- **`logit`'s range.** `run`, `rerun` and `remap` never calibrate with `logit` while a saved score is below 0 or above 1. The message, the exit code and that no results are left are only tested.
+- **Switching maps.** `remap` runs no program, and changes nothing until every fold's scores have been read and found to suit the new map. It saves that map with the rest of the run unchanged, and then works out the results from it, as `run` does. That the bytes equal a fresh run's is only tested.
+- **Comparing.** Once it has opened the folder, `compare` only reads files, and runs no program. Its figures are only tested.
 - **Folds.** A record's fold is worked out from only its id, the key and the number of folds. No two records have the same id, and each is listed in its own fold's batch and in no other. The hash itself, and the text that a batch sends to the command, are only tested.
 - **A child's scores** are accepted just when it exited with 0, its output is complete, and that output can be read as scores. They're then the ones that were read, with one for each record of its fold and no others. Collecting each child's output and exit status is only tested.
 - **Saved scores.** If a child starts and then fails, nothing is saved, and that fold's earlier scores are removed. Nothing else removes any, not even a command that can't be started. A child's scores are saved just when its fold was found to have none. If it had some, they're kept, and the rerun only succeeds if every one is reproduced. Printing the warning and the exit code are only tested.
 - **Missing records.** The results are worked out after the last attempt, from what's read back for every fold. The records marked missing are exactly those of the folds with no scores. The rest are calibrated, provided that another fold has scores.
 - **The reliability table.** Each bin's records, positives and total probability are those of exactly the calibrated records between its edges, so each is counted once. Printing the edges, means and rates is only tested.
-- **The order of writes.** Both files of results are durably removed before any fold's scores change. A new run saves nothing until it has taken the lock and found no run.json. What a crash then leaves on the disk is only tested.
+- **The order of writes.** Both files of results are durably removed before any fold's scores or the saved map change. A new run saves nothing until it has taken the lock and found no run.json. What a crash then leaves on the disk is only tested.
 - **Options.** `run` and `rerun` both give the scorer the run's command, and their own `--jobs` and `--timeout`. That it keeps to those limits is only tested.
 
 ## What's checked at run time
@@ -52,8 +70,11 @@ These hold for every calculation that finishes. Each says where its proof stops.
 
 ## What's only tested
 Besides the parts that are named above:
-- That the fit is the best curve that doesn't decrease. It's compared with a slow model and with known curves, for far scores, rare labels and scores that differ in their last digit. A million records in 5 folds take about 4 s and 260 MB, and the time grows with records times folds.
+- That `platt` is the best curve that doesn't decrease. It's compared with a slow model and with known curves, for far scores, rare labels and scores that differ in their last digit.
+- That `logit` equals `platt` on the scores' log-odds, and that `isotonic` matches a slow model in exact arithmetic.
+- That `--map` is the map that's saved, and that an older folder uses `platt`.
+- The speed. A million records in 5 folds take 2 to 5 s and 270 MB with any map, and `compare` takes about 6 s. The time grows with records times folds.
 - That a rerun keeps the folds, scores just the ones asked for, and gives byte-identical results. Generated series of reruns, with failures, changed scores and deleted files, are compared with fresh runs.
 - That folds follow SipHash-2-4, and that the children run in parallel and see no labels.
 - Reading and writing the files, and that a fold's log holds only its latest attempt.
-- That a run can be finished after a kill, a power cut or a disk failure, with no stale results meanwhile, that `run` refuses a folder with other files in it, and that two commands on one folder take turns.
+- That a run or a remap can be finished after a kill, a power cut or a disk failure, with no stale results meanwhile, that `run` refuses a folder with other files in it, and that two commands on one folder take turns.
