@@ -30,9 +30,10 @@ expect_row() {
   ' compared.csv out/calibrated.csv
 }
 
+# Scores of a fixed width sort as text, which is much quicker than `sort -g`.
 expect_order() {
-  tail -n +2 out/calibrated.csv | LC_ALL=C sort -t, -k2,2 -k4,4g |
-    awk -F, '$2 == fold && $5 < last { print; exit 1 } { fold = $2; last = $5 }'
+  awk -F, 'NR > 1 { printf "%s %.9f %s\n", $2, $4, $5 }' out/calibrated.csv | LC_ALL=C sort |
+    awk '$1 == fold && $3 < last { print; exit 1 } { fold = $1; last = $3 }'
 }
 
 echo "Each row of compare measures what its map writes, and each map keeps the order."
