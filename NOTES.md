@@ -1,8 +1,7 @@
 # Notes
 
 ## Open questions about the spec
-- **Should `compare` warn?** It prints only its table, with nothing about flat maps or missing folds. The warning for a flat map doesn't say which map it means, and `remap` gives both warnings.
-- **Should a `logit` rerun score folds while a saved score is out of range?** It does, and refuses afterwards if one still is. So no scoring is lost, and a `remap` can use all of it.
+- **What should `apply` do with an id that's one of the run's own records?** The ticket fits one map on all the folds, but that fit has seen the record's label, which rule 1 forbids. So just those rows get the map that's fitted on the other folds, as in calibrated.csv, and a warning counts them. If a new file only reuses the run's ids for other things, such as row numbers, give it other ids to get the map of all the folds.
 
 ## Rules that must always hold
 1. Under every map, no record is calibrated by a fit that saw its own fold.
@@ -15,6 +14,8 @@
 8. An isotonic probability depends only on the order of the scores. Changing them in any way that keeps their order and ties changes no probability.
 9. After `remap`, the results are byte for byte those of a fresh run with that map.
 10. Even after a crash, a folder never holds results from any map but its saved one.
+11. `apply` never runs the scoring command, and changes no file.
+12. A probability from `apply` is between 0 and 1, and doesn't depend on the other rows of its file.
 
 ## Other rules
 ### Folds and scores
@@ -38,6 +39,7 @@
 - Under `isotonic`, equal scores share one value. A score gets the value of the highest fitted score at or below it, or of the lowest if there's none. An exact half of a millionth is rounded up.
 - If the other folds' scores don't rise with their labels, a fold's map is flat. That gives a warning, and the exit code is still 0. An isotonic map is flat if all its rounded values are equal.
 - `logit` can't be used while any saved score is below 0 or above 1. `run` and `rerun` then keep all the scores, leave no results, print nothing on standard output, and exit with 2. The message names the first such record, in the records' order.
+- A `logit` rerun scores its folds even while a saved score is out of range, and refuses afterwards if one still is. So no scoring is lost, and a `remap` can use all of it.
 - Given an unknown name, a damaged folder or a `logit` that can't be used, `remap` exits with 2, and changes nothing.
 
 ### Results
@@ -49,8 +51,17 @@
 - Every row counts and measures just the records that `platt` would calibrate. A map's row uses the six-place probabilities that it would write, and `raw` uses the scores.
 - Log loss is the mean of −ln q, where q is the probability given to the true label, or 0.000001 if that's more. Brier is the mean of (probability − label)². Both are worked out in floats and rounded to six places, so an exact half may go either way.
 - Both are blank if no record is counted, and for `raw` and `logit` if any saved score is below 0 or above 1.
+- `compare` prints only its table, with no warning about flat maps or missing folds.
+
+### Applying
+- A new id gets the run's saved map, fitted on the saved scores and labels of all the folds together.
+- An id that's one of the run's records gets the map of the other folds. If no other fold has records, there's no such map, and the file is refused.
+- There's a warning if the map of all the folds is flat, even for a file with no rows, and for each flat map that one of the run's records gets.
+- A refusal prints nothing on standard output, and gives the first of these: a damaged folder, a missing fold, the file's first bad line, a saved score that `logit` can't take, a score in the file that it can't take, and an id with no map.
+- The file has to be UTF-8, and to name `id` and `score` once each. Other columns may share a name. Spaces around a score are ignored.
+- Blank lines are skipped, but count in line numbers. A row that spans lines has the number of its first.
 
 ### The folder
-- If any fold-N.csv is damaged or lacks its last line ending, `rerun`, `remap` and `compare` are refused before they run or change anything.
+- If any fold-N.csv is damaged or lacks its last line ending, `rerun`, `remap`, `compare` and `apply` are refused before they run or change anything.
 - `run` needs a folder that's new or empty, apart from hidden files and an identical records.csv.
-- Every command, even `compare`, waits while another is using the same folder.
+- Every command, even `compare` and `apply`, waits while another is using the same folder. `apply` reads its file in its turn, and ends its turn before it prints, so a slow reader holds nobody up.
