@@ -43,24 +43,25 @@ pub fn calibrate(rows: [Row], map: MapName) -> Calibration uses nothing {
   Calibration { fits, outcomes }
 }
 
-pub spec fn has_scores_outside(fold: Int, rows: [Row]) -> Bool {
+pub spec fn has_scores_outside(fold: Int?, rows: [Row]) -> Bool {
   rows.any(row => row.fold != fold and row.score is not none)
 }
 
-fn fit_for(fold: Fold, rows: [Row], map: MapName) -> FittedMap? {
+// Fits the map for this fold on all the others. For a score that's in no fold, none is left out.
+pub fn fit_for(fold: Fold?, rows: [Row], map: MapName) -> FittedMap? {
   claim (result is not none) == has_scores_outside(fold, rows)
 
   maps.fit(map, samples_outside(fold, rows))
 }
 
-fn samples_outside(fold: Fold, rows: [Row]) -> List<Sample> {
+fn samples_outside(fold: Fold?, rows: [Row]) -> List<Sample> {
   // No scored record of another fold is left out of the fit.
   claim result.size == rows.count(row => row.fold != fold and row.score is not none)
 
   rows.filter_map(row => sample_outside(fold, row))
 }
 
-fn sample_outside(fold: Fold, row: Row) -> Sample? {
+fn sample_outside(fold: Fold?, row: Row) -> Sample? {
   if row.fold == fold { return none }
   Sample { score: try row.score, is_positive: row.is_positive }
 }

@@ -58,7 +58,7 @@ pub spec fn are_whole_folds(records: [Record], scored: Map<Fold, Scores>) -> Boo
   }
 }
 
-fn row_of(record: Record, scored: Map<Fold, Scores>) -> Row {
+pub fn row_of(record: Record, scored: Map<Fold, Scores>) -> Row {
   score = if scored.get(record.fold) is some(by_id) { by_id[record.id] } else { none }
   Row { fold: record.fold, is_positive: record.is_positive, score }
 }
