@@ -53,6 +53,8 @@ type Action =
   | remap(folder: cli.File, name: MapName)
   // print the log loss and the Brier score of the raw scores, and of each map
   | compare(folder: cli.File)
+  // print a probability for each row of a CSV file with the columns id and score
+  | apply(folder: cli.File, scores: cli.File)
 
 data NewRun {
   folds: FoldCount = 5,   // how many folds to make
@@ -99,6 +101,12 @@ fn perform(options: Options) -> Bool {
       runner.remap(edit folder, map)
     }
     :compare(path) => runner.compare(run_folder.open(path.path()))
+    :apply(path, file) => {
+      // The folder is unlocked before the printing, which may wait for a slow reader.
+      output = runner.apply(run_folder.open(path.path()), file.path())
+      Console.print(output.trim_end())
+      true
+    }
   }
 }
 

@@ -688,15 +688,15 @@ test "remap warns of a flat map" with scenarios {
   })
 }
 
+const twelve_records =
+  "id,x,label\nann,-2.5,0\nbob,0.5,1\ncy,-1,0\ndiego,1.5,1\ned,0.25,0\nflo,3,1\ngus,-0.5,1\n"
+    + "hal,0.75,0\nivy,2,1\njo,-3,0\nkit,1,1\nlu,-1.5,0\n"
+
 // Writes a folder from before there were maps. Fold 2 is missing, and most scores are out of range.
 fn write_old_folder() {
   write_file("old/fold-1.csv", "id,score\ndiego,1.5\ned,0.25\nflo,3\njo,-3\nlu,-1.5\n")
   write_file("old/fold-3.csv", "id,score\nbob,0.5\nivy,2\n")
-  write_file(
-    "old/records.csv",
-    "id,x,label\nann,-2.5,0\nbob,0.5,1\ncy,-1,0\ndiego,1.5,1\ned,0.25,0\nflo,3,1\ngus,-0.5,1\n"
-      + "hal,0.75,0\nivy,2,1\njo,-3,0\nkit,1,1\nlu,-1.5,0\n",
-  )
+  write_file("old/records.csv", twelve_records)
   write_file(
     "old/run.json",
     `{"key": "000102030405060708090a0b0c0d0e0f", "folds": 3, "bins": 10, "command": ["sed", "1s/x/score/"], "records_sha256": "9d32540994e7309b464c8cab8cf398feadf488c1fd2a6610661c968b78b45a8e"}`,
@@ -849,5 +849,167 @@ test "remap and compare wait for a run that's still scoring" with scenarios {
     wait(5s)
     result = run_command(each("remap out isotonic", "compare out"))
     expect (result.exit_code, result.stderr) == (0, "")
+  })
+}
+
+// What `apply` prints for these rows, with no warning.
+fn applied(rows: Str) -> CommandResult { CommandResult { stdout: "id,probability\n{rows}" } }
+
+test "apply prints a probability for each row, and runs and changes nothing" with scenarios {
+  with_tool(() => {
+    write_file("in.csv", twelve_records)
+    expect run_command("run in.csv out --folds 3 --key 000102030405060708090a0b0c0d0e0f -- model")
+      == CommandResult { stdout: "calibrated 12 of 12 records\n" }
+    before = files_in("out")
+
+    write_file(
+      "new.csv",
+      "score,region,id\n1.25,north,n3\n-4,south,n1\n0,east,\"n,2\"\n100,west,n4\n1.25,west,n5\n",
+    )
+    expect run_command("apply out new.csv")
+      == applied("n3,0.713817\nn1,0.039089\n\"n,2\",0.483503\nn4,1.000000\nn5,0.713817\n")
+
+    write_file("header.csv", "id,score\n")
+    expect run_command("apply out header.csv") == applied("")
+    expect files_in("out") == before
+    expect Exec.calls.size == 3
+  })
+}
+
+fn run_ten_records(map: MapName) {
+  write_file("in.csv", ten_records)
+  expect run_command("{in_halves} --map {map} -- model") == all_ten
+}
+
+test "apply uses the staircase of an isotonic run" with scenarios {
+  with_tool(() => {
+    run_ten_records(:isotonic)
+    write_file(
+      "new.csv",
+      "id,score\nn1,-7\nn2,0.19\nn3,0.2\nn4,0.49\nn5,0.5\nn6,0.69\nn7,0.7\nn8,12\n",
+    )
+    expect run_command("apply out new.csv") == applied(
+      "n1,0.142857\nn2,0.142857\nn3,0.380952\nn4,0.380952\n"
+        + "n5,0.500000\nn6,0.500000\nn7,0.857143\nn8,0.857143\n"
+    )
+  })
+}
+
+test "apply uses the curve of a logit run" with scenarios {
+  with_tool(() => {
+    run_ten_records(:logit)
+    write_file("new.csv", "id,score\nn1,0\nn2,0.000001\nn3,0.05\nn4,0.5\nn5,0.8\nn6,1\n")
+    expect run_command("apply out new.csv")
+      == applied("n1,0.092138\nn2,0.092138\nn3,0.389809\nn4,0.512539\nn5,0.570714\nn6,0.915918\n")
+  })
+}
+
+test "apply warns of a flat map, even if there are no rows" with scenarios {
+  with_tool(() => {
+    write_file("in.csv", "id,x,label\na,1,1\nb,2,1\nc,3,0\nd,4,0\ne,5,0\nf,6,0\n")
+    expect run_command("{in_halves} --map {each("platt", "isotonic")} -- model").exit_code == 0
+    (rows, expected) = each(("n1,-10\nn2,10\n", "n1,0.361111\nn2,0.361111\n"), ("", ""))
+    write_file("new.csv", "id,score\n{rows}")
+    expect run_command("apply out new.csv") == CommandResult {
+      ..applied(expected),
+      stderr: "crossfit: the map is flat, since the saved scores don't rise with their labels\n",
+    }
+  })
+}
+
+test "apply calibrates a run's own record without its fold, and says so" with scenarios {
+  with_tool(() => {
+    expect run_command(start) == complete
+    write_file("new.csv", "id,score\na,1\nnew,1\nd,0\nnewer,0\n")
+    expect run_command("apply out new.csv") == CommandResult {
+      ..applied("a,0.750000\nnew,0.800000\nd,0.333333\nnewer,0.250000\n"),
+      stderr: "crossfit: the run already has 2 ids of this file, so each is calibrated without its own fold\n",
+    }
+  })
+}
+
+test "apply warns if the map of a run's own record is flat" with scenarios {
+  with_tool(() => {
+    write_file("in.csv", "id,x,label\na,1,1\nd,0,0\ng,1,1\n")
+    expect run_command(start).exit_code == 0
+    (id, warnings) = each(("a", 1), ("g", 0), ("new", 0))
+    write_file("new.csv", "id,score\n{id},1\n")
+    result = run_command("apply out new.csv")
+    expect (result.exit_code, result.stderr.count("flat")) == (0, warnings)
+  })
+}
+
+test "apply needs no scores from an empty fold, but a run's own record needs another fold"
+    with scenarios {
+  with_tool(() => {
+    write_file("in.csv", "id,x,label\nb,1,1\nd,0,0\n")  // Of two folds, both are in the first.
+    expect run_command("run in.csv out --folds 2 --key {key} -- model").stdout
+      == "calibrated 0 of 2 records\n"
+    write_file("new.csv", "id,score\nnew,1\n")
+    expect run_command("apply out new.csv") == applied("new,0.666667\n")
+
+    write_file("new.csv", "id,score\nnew,1\nd,0\n")
+    expect run_command("apply out new.csv") == refusal(
+      "new.csv: the id d is one of the run's records, and no other fold has any to fit on"
+    )
+  })
+}
+
+test "apply refuses a file that it can't read, or that has a bad row" with scenarios {
+  with_tool(() => {
+    expect run_command(start) == complete
+    expect run_command("apply out new.csv") == refusal("new.csv: no such file or folder")
+    expect run_command("apply out in.csv")
+      == refusal("in.csv: the first line has to name the columns id and score, once each")
+
+    write_file("twice.csv", "id,score\nn1,0.5\nn2,1\nn1,0.5\nn3,high\n")
+    expect run_command("apply out twice.csv")
+      == refusal("twice.csv: line 4: an earlier row has the same id")
+
+    write_file("latin.csv", concat(["id,score\n", [0xe9], ",1\n"]))
+    result = run_command("apply out latin.csv")
+    expect (result.exit_code, result.stdout) == (2, "")
+  })
+}
+
+test "apply refuses a run with a missing fold, and doesn't score it" with scenarios {
+  with_tool(() => {
+    write_old_folder()
+    before = files_in("old")
+    write_file("new.csv", each("id,score\nn1,-10\nn2,10\n", "id,score\n", ""))
+    expect run_command("apply old new.csv")
+      == refusal("the run isn't finished: missing folds: 2 (`crossfit rerun` tries them again)")
+    expect files_in("old") == before
+    expect Exec.calls.is_empty()
+  })
+}
+
+test "apply refuses a damaged folder, and changes nothing" with scenarios {
+  with_tool(() => {
+    each_damaged_folder()
+    before = files_in("out")
+    write_file("new.csv", "id,score\nnew,1\n")
+    result = run_command("apply out new.csv")
+    expect (result.exit_code, result.stdout) == (2, "")
+    expect files_in("out") == before
+  })
+}
+
+test "apply waits for a run that's still scoring" with scenarios {
+  with_tool(() => {
+    write_file("slow", "2")
+    write_file("new.csv", "id,score\nnew,1\n")
+    _run = start_command(start)
+    wait(5s)
+    expect run_command("apply out new.csv") == applied("new,0.800000\n")
+  })
+}
+
+test "apply and another command at once act as if one ran after the other" with scenarios {
+  with_tool(() => {
+    run_ten_records(:platt)
+    write_file("new.csv", "id,score\nnew,0.3\n")
+    write_file("broken", "1")
+    check_concurrent("apply out new.csv", each("remap out isotonic", "rerun out 1"))
   })
 }

@@ -1,8 +1,12 @@
-// The commands' work on a run: scoring its folds, changing its map, and comparing the maps.
+// The commands' work on a run: scoring its folds, changing its map, comparing the maps, and
+// applying its map to new scores.
+import io
 import system
 import ./comparison
 import ./folds { Fold }
 import ./maps { MapName }
+import ./new_scores { NewScore }
+import ./predictions
 import ./records { Batch }
 import ./reliability
 import ./results
@@ -64,6 +68,42 @@ pub fn compare(folder: RunFolder) -> Bool {
   found = comparison.compare(folder.dataset.records, read_all_scores(folder))
   Console.print(found.to_csv().trim_end())
   found.counted == folder.dataset.records.size
+}
+
+// Returns CSV with a probability for each score in the file.
+pub fn apply(folder: RunFolder, file: Path) -> Text {
+  claim never uses files except [files.read]
+  claim never uses programs
+
+  scored = read_all_scores(folder)
+  if describe_missing(folder, scored) is some(reason) {
+    fail Unusable { name: "the run isn't finished", reason }
+  }
+
+  given = read_new_scores(file)
+  found = predictions.compute(folder.dataset.records, scored, folder.run.map, given) catch problem {
+    fail Unusable {
+      name: file.text(),
+      reason: "the id {problem.id} is one of the run's records, and no other fold has any to fit on",
+    }
+  }
+
+  if found.is_flat {
+    warn("the map is flat, since the saved scores don't rise with their labels")
+  }
+
+  if found.known_ids > 0 {
+    count = found.known_ids.with_noun("id", "ids")
+    warn("the run already has {count} of this file, so each is calibrated without its own fold")
+  }
+
+  for fold in found.flat_folds { warn_of_flat_map(fold) }
+  found.to_csv(given)
+}
+
+fn read_new_scores(file: Path) -> List<NewScore> {
+  text = io.read_text(file)
+  new_scores.parse(text) catch problem { fail Unusable { name: file.text(), reason: "{problem}" } }
 }
 
 // Returns false if any fold keeps scores that its attempt didn't reproduce.
@@ -181,23 +221,23 @@ fn write_results(folder: RunFolder) -> Bool {
   bins = reliability.tally(found.rows, found.outcomes, folder.run.bins)
   folder.save_results(found.to_csv(all), reliability.to_csv(bins))
 
-  for fold in found.flat_folds {
-    warn("fold {fold} has a flat map, since the other folds' scores don't rise with their labels")
-  }
+  for fold in found.flat_folds { warn_of_flat_map(fold) }
 
   if scored.size == 1 {
     warn("only one fold has scores, so there's nothing to fit its map on")
   }
 
-  missing = folder.dataset.batches.map(batch => batch.fold).filter(fold => not scored.has(fold))
-  if not missing.is_empty() {
-    warn(
-      "missing folds: {missing.map(fold => "{fold}").join(", ")} (`crossfit rerun` tries them again)"
-    )
-  }
+  if describe_missing(folder, scored) is some(message) { warn(message) }
 
   Console.print("calibrated {found.calibrated_count()} of {all.size} records")
   found.calibrated_count() == all.size
+}
+
+// Returns none if no fold is missing.
+fn describe_missing(folder: RunFolder, scored: Map<Fold, Scores>) -> Text? {
+  missing = folder.dataset.batches.map(batch => batch.fold).filter(fold => not scored.has(fold))
+  if missing.is_empty() { return none }
+  "missing folds: {missing.map(fold => "{fold}").join(", ")} (`crossfit rerun` tries them again)"
 }
 
 spec fn is_usable(map: MapName, folder: RunFolder, scored: Map<Fold, Scores>) -> Bool {
@@ -244,6 +284,10 @@ fn read_all_scores(folder: RunFolder) -> Map<Fold, Scores> {
   }
 
   scored
+}
+
+fn warn_of_flat_map(fold: Fold) {
+  warn("fold {fold} has a flat map, since the other folds' scores don't rise with their labels")
 }
 
 // A message may quote an id, so its control characters are escaped.
