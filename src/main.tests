@@ -904,6 +904,29 @@ test "apply uses the curve of a logit run" with scenarios {
   })
 }
 
+test "under logit, apply refuses the first score that's out of range" with scenarios {
+  with_tool(() => {
+    run_ten_records(:logit)
+    write_file("wide.csv", "id,score\nn1,0.5\nn150,1.5\nn025,-0.25\n")
+    expect run_command("apply out wide.csv") == logit_refusal("n150")
+
+    write_file("edge.csv", "id,score\nn1,-0\nn2,1\nn3,{each("-5e-324", "1.0000000000000002")}\n")
+    expect run_command("apply out edge.csv") == logit_refusal("n3")
+  })
+}
+
+test "under logit, apply looks at the saved scores first" with scenarios {
+  with_tool(() => {
+    write_file("in.csv", two_out_of_range)
+    expect run_command("{in_halves} --map logit -- model").exit_code == 2
+    write_file("new.csv", "id,score\n{each("n150,1.5\n", "n1,0.5\n", "")}")
+    expect run_command("apply out new.csv") == logit_refusal("r125")
+
+    expect run_command("remap out platt").exit_code == 0
+    expect run_command("apply out new.csv").exit_code == 0
+  })
+}
+
 test "apply warns of a flat map, even if there are no rows" with scenarios {
   with_tool(() => {
     write_file("in.csv", "id,x,label\na,1,1\nb,2,1\nc,3,0\nd,4,0\ne,5,0\nf,6,0\n")

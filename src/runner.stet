@@ -81,6 +81,9 @@ pub fn apply(folder: RunFolder, file: Path) -> Text {
   }
 
   given = read_new_scores(file)
+  check_usable(folder.run.map, folder, scored)
+  check_new_scores(folder.run.map, given)
+
   found = predictions.compute(folder.dataset.records, scored, folder.run.map, given) catch problem {
     fail Unusable {
       name: file.text(),
@@ -248,10 +251,20 @@ fn check_usable(map: MapName, folder: RunFolder, scored: Map<Fold, Scores>) {
   claim succeeds == is_usable(map, folder, scored)
 
   if map is :logit and results.first_out_of_range(folder.dataset.records, scored) is some(id) {
-    fail Unusable {
-      name: "logit",
-      reason: "the score for the id {id} isn't between 0 and 1 (`crossfit remap` changes the map)",
-    }
+    fail out_of_range(id)
+  }
+}
+
+fn check_new_scores(map: MapName, given: [NewScore]) {
+  if map is :logit and given.first_where(new => new.score < 0.0 or new.score > 1.0) is some(new) {
+    fail out_of_range(new.id)
+  }
+}
+
+fn out_of_range(id: Str) -> Unusable {
+  Unusable {
+    name: "logit",
+    reason: "the score for the id {id} isn't between 0 and 1 (`crossfit remap` changes the map)",
   }
 }
 
