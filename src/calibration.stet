@@ -88,8 +88,21 @@ pub proof fn own_fold_is_unseen(rows: [Row], changed: [Row], map: MapName, at: S
     after.outcomes[at] == before.outcomes[at]
   }
 
+  fit_ignores_fold(rows[at].fold, rows, changed, map)
+}
+
+// A fold's map stays the same, whatever happens to that fold's labels and scores.
+pub proof fn fit_ignores_fold(fold: Fold, rows: [Row], changed: [Row], map: MapName) {
+  require changed.size == rows.size
+  require every i, row in rows {
+    changed[i].fold == row.fold and (row.fold == fold or identical(changed[i], row))
+  }
+
+  claim if fit_for(fold, rows, map) returns before and fit_for(fold, changed, map) returns after {
+    identical(after, before)
+  }
+
   // Each row gives the fit the same sample as before, or none.
-  spec fold = rows[at].fold
   prove every i, row in rows {
     identical(sample_outside(fold, changed[i]), sample_outside(fold, row))
   }

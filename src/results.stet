@@ -34,7 +34,7 @@ pub fn compute(records: [Record], scored: Map<Fold, Scores>, map: MapName) -> Re
         and records.any(other => other.fold != record.fold and scored.has(other.fold)))
   }
 
-  rows = records.map(record => row_of(record, scored))
+  rows = rows_of(records, scored)
   found = calibration.calibrate(rows, map)
   flat_folds = found.fits.filter_map(
     (fold, fit) => if scored.has(fold) and fit is some(fitted) and fitted.is_flat() {
@@ -58,7 +58,18 @@ pub spec fn are_whole_folds(records: [Record], scored: Map<Fold, Scores>) -> Boo
   }
 }
 
-pub fn row_of(record: Record, scored: Map<Fold, Scores>) -> Row {
+pub fn rows_of(records: [Record], scored: Map<Fold, Scores>) -> List<Row> {
+  claim result.size == records.size
+  claim every at, record in records {
+    result[at].fold == record.fold
+      and result[at].is_positive == record.is_positive
+      and identical(result[at].score, score_of(record, scored))
+  }
+
+  records.map(record => row_of(record, scored))
+}
+
+fn row_of(record: Record, scored: Map<Fold, Scores>) -> Row {
   score = if scored.get(record.fold) is some(by_id) { by_id[record.id] } else { none }
   Row { fold: record.fold, is_positive: record.is_positive, score }
 }
