@@ -79,6 +79,11 @@ fn perform(options: Options) -> Bool {
       and using.timeout == (options.timeout else forever)
   }
 
+  // `apply` does none of the work that runs a program or changes a file.
+  claim if options.action is :apply(_, _) {
+    runner.score_and_calibrate never called and runner.remap never called and start_run never called
+  }
+
   match options.action {
     :run(file, path, command, new_run) => {
       folder = start_run(file, path.path(), command, new_run)

@@ -81,6 +81,9 @@ pub fn create(
 }
 
 pub fn open(path: Path) -> RunFolder {
+  claim never uses files except [files.read, io.lock]
+  claim never uses programs
+
   lock = io.lock("{path}/")
   run = json.decode_saved<RunFile>(io.read(run_path(path))) catch json.Error(problem) {
     fail unusable(run_path(path), "{problem}")

@@ -72,6 +72,28 @@ pub fn compare(folder: RunFolder) -> Bool {
 
 // Returns CSV with a probability for each score in the file.
 pub fn apply(folder: RunFolder, file: Path) -> Text {
+  // The calculation is given the run's records, saved scores and map, and the file's rows.
+  claim before predictions.compute(all, scored, map, given) {
+    all == folder.dataset.records
+      and map == folder.run.map
+      and last read_all_scores returned saved
+      and identical(scored, saved)
+      and last read_new_scores(path) returned rows
+      and path == file
+      and identical(given, rows)
+  }
+
+  // Nothing is calibrated while a record has no score, or with a map that can't be used.
+  claim before predictions.compute(all, scored, map, given) {
+    all.all(record => results.score_of(record, scored) is not none)
+      and is_usable(map, folder, scored)
+      and suits_new_scores(map, given)
+  }
+
+  claim if succeeds {
+    last predictions.compute(_, _, _, given) returned found and result == found.to_csv(given)
+  }
+
   claim never uses files except [files.read]
   claim never uses programs
 
@@ -238,6 +260,8 @@ fn write_results(folder: RunFolder) -> Bool {
 
 // Returns none if no fold is missing.
 fn describe_missing(folder: RunFolder, scored: Map<Fold, Scores>) -> Text? {
+  claim (result is none) == folder.dataset.batches.all(batch => scored.has(batch.fold))
+
   missing = folder.dataset.batches.map(batch => batch.fold).filter(fold => not scored.has(fold))
   if missing.is_empty() { return none }
   "missing folds: {missing.map(fold => "{fold}").join(", ")} (`crossfit rerun` tries them again)"
@@ -255,7 +279,13 @@ fn check_usable(map: MapName, folder: RunFolder, scored: Map<Fold, Scores>) {
   }
 }
 
+spec fn suits_new_scores(map: MapName, given: [NewScore]) -> Bool {
+  map != :logit or not given.any(new => new.score < 0.0 or 1.0 < new.score)
+}
+
 fn check_new_scores(map: MapName, given: [NewScore]) {
+  claim succeeds == suits_new_scores(map, given)
+
   if map is :logit and given.first_where(new => new.score < 0.0 or new.score > 1.0) is some(new) {
     fail out_of_range(new.id)
   }
