@@ -164,7 +164,6 @@ pub proof fn own_fold_is_unseen(
   }
 
   spec fold = records[record_at].fold
-  prove fold_of(given[at].id, records) == fold and fold_of(given[at].id, relabeled) == fold
   if results.rows_of(records, scored) returns rows
       and results.rows_of(relabeled, rescored) returns changed {
     calibration.fit_ignores_fold(fold, rows, changed, map)
