@@ -12,6 +12,8 @@ Build it with `stet release -o out/crossfit`, and put out/ on your PATH. In this
     crossfit rerun demo 2          # scores fold 2 again
     crossfit compare demo          # prints each map's log loss and Brier score
     crossfit remap demo isotonic   # switches the map, without scoring again
+    printf 'id,score\nn1,250\nn2,900\n' > new.csv
+    crossfit apply demo new.csv    # prints a probability for each new score
 
 **The records** are CSV, with a unique `id`, a `label` of 0 or 1, and any other columns.
 
@@ -48,14 +50,27 @@ Under `platt`, a few scores that are far beyond the rest can leave the curve nea
 
 `crossfit remap FOLDER NAME` saves that map, and rewrites both results from the saved scores. It never runs the scoring command, so missing folds stay missing. It prints, warns and exits as `run` does.
 
+## Calibrating new scores
+`crossfit apply FOLDER SCORES` reads CSV with the columns `id` and `score`, and ignores any others. It fits the run's map on the saved scores and labels of all the folds together, and prints CSV with the header `id,probability`, in the order of the file. It runs no command and changes no file. A flat map gives a warning, and the exit code is still 0.
+
+That fit has seen the run's own records. So a row whose id is one of theirs gets the map of the other folds instead, as in calibrated.csv, and a warning counts such rows. Give new things new ids.
+
+It prints nothing on standard output, and exits with 2, if:
+- the folder is damaged, or a fold is missing
+- the file isn't CSV with both columns, an id is empty or repeated, or a score isn't a finite number
+- the map is `logit`, and a saved score or a new one is below 0 or above 1
+- an id is one of the run's records, and no other fold has any to fit its map on
+
 ## What's proved
 These hold under every map, for every calculation that finishes. Each says where its proof stops.
 - **A record's own fold is unseen.** Its probability doesn't depend on its own label, or on any other label or saved score in its fold. That's proved from the records and scores as they were read, up to the probability that's handed to the CSV writer.
 - **Order is kept.** Within a fold, a higher saved score never gets a lower probability, even with rounding. Every probability is between 0 and 1. A flat map would meet this too, and so would a wrong one: how well a map fits is only tested.
 - **Isotonic uses only the order.** Changing the saved scores in any way that keeps their order and ties changes no isotonic probability. That's proved from the scores as they were read, as floats.
-- **`logit`'s range.** `run`, `rerun` and `remap` never calibrate with `logit` while a saved score is below 0 or above 1. The message, the exit code and that no results are left are only tested.
+- **`logit`'s range.** `run`, `rerun`, `remap` and `apply` never calibrate with `logit` while a saved score is below 0 or above 1, and nor does `apply` while a new one is. The message, the exit code and that no results are left are only tested.
 - **Switching maps.** `remap` runs no program, and changes nothing until every fold's scores have been read and found to suit the new map. It saves that map with the rest of the run unchanged, and then works out the results from it, as `run` does. That the bytes equal a fresh run's is only tested.
 - **Comparing.** Once it has opened the folder, `compare` only reads files, and runs no program. Its figures are only tested.
+- **Applying.** `apply` only locks the folder and reads files, and runs no program. It calibrates nothing while a fold is missing. A new id gets the run's map, fitted on every record. A row's probability is between 0 and 1, and doesn't depend on the other rows. That's proved from the rows as they were read, up to the probability that's handed to the CSV writer. Reading the file, printing, the warnings and the exit code are only tested.
+- **Applying to the run's own records.** Such a row's probability doesn't depend on any label or saved score in its fold. If the row has the record's saved score, it gets the probability that the run works out for that record.
 - **Folds.** A record's fold is worked out from only its id, the key and the number of folds. No two records have the same id, and each is listed in its own fold's batch and in no other. The hash itself, and the text that a batch sends to the command, are only tested.
 - **A child's scores** are accepted just when it exited with 0, its output is complete, and that output can be read as scores. They're then the ones that were read, with one for each record of its fold and no others. Collecting each child's output and exit status is only tested.
 - **Saved scores.** If a child starts and then fails, nothing is saved, and that fold's earlier scores are removed. Nothing else removes any, not even a command that can't be started. A child's scores are saved just when its fold was found to have none. If it had some, they're kept, and the rerun only succeeds if every one is reproduced. Printing the warning and the exit code are only tested.
@@ -73,8 +88,8 @@ Besides the parts that are named above:
 - That `platt` is the best curve that doesn't decrease. It's compared with a slow model and with known curves, for far scores, rare labels and scores that differ in their last digit.
 - That `logit` equals `platt` on the scores' log-odds, and that `isotonic` matches a slow model in exact arithmetic.
 - That `--map` is the map that's saved, and that an older folder uses `platt`.
-- The speed. A million records in 5 folds take 2 to 5 s and 270 MB with any map, and `compare` takes about 6 s. The time grows with records times folds.
+- The speed. A million records in 5 folds take 2 to 5 s and 270 MB with any map, and `compare` takes about 6 s. The time grows with records times folds. Applying such a run to a million scores takes 2 to 3 s and 360 MB, or up to 6 s if they're its own records.
 - That a rerun keeps the folds, scores just the ones asked for, and gives byte-identical results. Generated series of reruns, with failures, changed scores and deleted files, are compared with fresh runs.
 - That folds follow SipHash-2-4, and that the children run in parallel and see no labels.
 - Reading and writing the files, and that a fold's log holds only its latest attempt.
-- That a run or a remap can be finished after a kill, a power cut or a disk failure, with no stale results meanwhile, that `run` refuses a folder with other files in it, and that two commands on one folder take turns.
+- That a run or a remap can be finished after a kill, a power cut or a disk failure, with no stale results meanwhile, that `run` refuses a folder with other files in it, that two commands on one folder take turns, and that `apply` doesn't hold the folder while it prints.
