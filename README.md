@@ -69,7 +69,7 @@ These hold under every map, for every calculation that finishes. Each says where
 - **`logit`'s range.** `run`, `rerun`, `remap` and `apply` never calibrate with `logit` while a saved score is below 0 or above 1, and nor does `apply` while a new one is. The message, the exit code and that no results are left are only tested.
 - **Switching maps.** `remap` runs no program, and changes nothing until every fold's scores have been read and found to suit the new map. It saves that map with the rest of the run unchanged, and then works out the results from it, as `run` does. That the bytes equal a fresh run's is only tested.
 - **Comparing.** Once it has opened the folder, `compare` only reads files, and runs no program. Its figures are only tested.
-- **Applying.** `apply` only locks the folder and reads files, and runs no program. It calibrates nothing while a fold is missing. A new id gets the run's map, fitted on every record. A row's probability is between 0 and 1, and doesn't depend on the other rows. That's proved from the rows as they were read, up to the probability that's handed to the CSV writer. Reading the file, printing, the warnings and the exit code are only tested.
+- **Applying.** `apply` only locks the folder and reads files, and runs no program. It calibrates nothing while a fold is missing. A new id gets the fit that leaves no fold out. A row's probability is between 0 and 1, and doesn't depend on the other rows. That's proved from the rows as they were read, up to the probability that's handed to the CSV writer. That fit's values, reading the file, printing, the warnings and the exit code are only tested.
 - **Applying to the run's own records.** Such a row's probability doesn't depend on any label or saved score in its fold. If the row has the record's saved score, it gets the probability that the run works out for that record.
 - **Folds.** A record's fold is worked out from only its id, the key and the number of folds. No two records have the same id, and each is listed in its own fold's batch and in no other. The hash itself, and the text that a batch sends to the command, are only tested.
 - **A child's scores** are accepted just when it exited with 0, its output is complete, and that output can be read as scores. They're then the ones that were read, with one for each record of its fold and no others. Collecting each child's output and exit status is only tested.
