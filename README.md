@@ -62,22 +62,31 @@ It prints nothing on standard output, and exits with 2, if:
 - an id is one of the run's records, and no other fold has any to fit its map on
 
 ## What's proved
-These hold under every map, for every calculation that finishes. Each says where its proof stops.
-- **A record's own fold is unseen.** Its probability doesn't depend on its own label, or on any other label or saved score in its fold. That's proved from the records and scores as they were read, up to the probability that's handed to the CSV writer.
+These hold under every map, for every calculation that finishes. They're about the values inside the program. The steps on either side are only tested:
+- reading the arguments and the files, and choosing the work that a command does
+- starting a child for each fold, sending it its records without labels, and collecting its output and exit status
+- what's written and printed, such as each number in its right row and column, the warnings and the exit code
+
+**Calibrating**
+- **A record's own fold is unseen.** Its probability doesn't depend on its own label, or on any other label or saved score in its fold. crossfit can't tell whether your model was trained on those labels.
 - **Order is kept.** Within a fold, a higher saved score never gets a lower probability, even with rounding. Every probability is between 0 and 1. A flat map would meet this too, and so would a wrong one: how well a map fits is only tested.
-- **Isotonic uses only the order.** Changing the saved scores in any way that keeps their order and ties changes no isotonic probability. That's proved from the scores as they were read, as floats.
-- **`logit`'s range.** `run`, `rerun`, `remap` and `apply` never calibrate with `logit` while a saved score is below 0 or above 1, and nor does `apply` while a new one is. The message, the exit code and that no results are left are only tested.
-- **Switching maps.** `remap` runs no program, and changes nothing until every fold's scores have been read and found to suit the new map. It saves that map with the rest of the run unchanged, and then works out the results from it, as `run` does. That the bytes equal a fresh run's is only tested.
-- **Comparing.** Once it has opened the folder, `compare` only reads files, and runs no program. Its figures are only tested.
-- **Applying.** `apply` only locks the folder and reads files, and runs no program. It calibrates nothing while a fold is missing. A new id gets the fit that leaves no fold out. A row's probability is between 0 and 1, and doesn't depend on the other rows. That's proved from the rows as they were read, up to the probability that's handed to the CSV writer. That fit's values, reading the file, printing, the warnings and the exit code are only tested.
-- **Applying to the run's own records.** Such a row's probability doesn't depend on any label or saved score in its fold. If the row has the record's saved score, it gets the probability that the run works out for that record.
-- **Folds.** A record's fold is worked out from only its id, the key and the number of folds. No two records have the same id, and each is listed in its own fold's batch and in no other. The hash itself, and the text that a batch sends to the command, are only tested.
-- **A child's scores** are accepted just when it exited with 0, its output is complete, and that output can be read as scores. They're then the ones that were read, with one for each record of its fold and no others. Collecting each child's output and exit status is only tested.
-- **Saved scores.** If a child starts and then fails, nothing is saved, and that fold's earlier scores are removed. Nothing else removes any, not even a command that can't be started. A child's scores are saved just when its fold was found to have none. If it had some, they're kept, and the rerun only succeeds if every one is reproduced. Printing the warning and the exit code are only tested.
-- **Missing records.** The results are worked out after the last attempt, from what's read back for every fold. The records marked missing are exactly those of the folds with no scores. The rest are calibrated, provided that another fold has scores.
-- **The reliability table.** Each bin's records, positives and total probability are those of exactly the calibrated records between its edges, so each is counted once. Printing the edges, means and rates is only tested.
-- **The order of writes.** Both files of results are durably removed before any fold's scores or the saved map change. A new run saves nothing until it has taken the lock and found no run.json. What a crash then leaves on the disk is only tested.
-- **Options.** `run` and `rerun` both give the scorer the run's command, and their own `--jobs` and `--timeout`. That it keeps to those limits is only tested.
+- **Isotonic uses only the order.** Changing the saved scores in any way that keeps their order and ties changes no isotonic probability in the run's results. Scores that are read as the same float are a tie.
+- **`logit`'s range.** `run`, `rerun`, `remap` and `apply` never calibrate with `logit` while a saved score is below 0 or above 1, and nor does `apply` while a new one is. That no results are then left is only tested.
+- **Missing records.** The results are worked out after the last child's scores are dealt with, from every fold's saved scores. The records marked missing are exactly those of the folds with no scores. The rest are calibrated, provided that another fold has scores.
+- **The reliability table.** Each bin counts exactly the calibrated records between its edges, so each is counted once. Its positives and its sum of probabilities come from those same records. Dividing them to get the mean and the rate is only tested.
+
+**Scoring**
+- **Folds.** A record's fold depends only on its id, the key and the number of folds. No two records have the same id, and each is in just one fold. The hash itself, and that a rerun uses the saved key, are only tested.
+- **A child's scores** are accepted just when it exited with 0, its output is complete, and that output can be read as scores. There's then one for each record of its fold and no others, and none is filled in.
+- **Saved scores.** A child's scores are saved just when its fold has none. If it has some, they're kept, and the child has to reproduce every one for the rerun to succeed. If a child starts and then fails, nothing is saved, and its fold's earlier scores are removed. If it can't be started, they're kept.
+- **The order of writes.** Both files of results are removed from the disk before any fold's scores or the saved map change. A new run saves nothing until it has taken the lock and found no run.json. What a crash then leaves on the disk is only tested.
+- **Options.** `run` and `rerun` both start their scoring with the run's command, and with their own `--jobs` and `--timeout`. That the scoring keeps to those limits is only tested.
+
+**Using a run**
+- **Switching maps** runs no program, and changes nothing until every fold's scores have been read and found to suit the new map. It saves that map with the run's other settings unchanged, and then works out the results as `run` does. That the bytes equal a fresh run's is only tested.
+- **Comparing** only locks the folder and reads files, and runs no program. Its figures are only tested.
+- **Applying** only locks the folder and reads files, and runs no program. It calibrates nothing while a fold is missing. A new id gets the map that's fitted on all the folds. A row's probability is between 0 and 1, and doesn't depend on the other rows.
+- **Applying to the run's own records.** Such a row's probability doesn't depend on any label or saved score in its fold. If the row has the record's saved score, it gets the same probability as in the run's results.
 
 ## What's checked at run time
 - That a rerun's new scores equal the fold's saved ones, since nothing makes your command repeatable.
