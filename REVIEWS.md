@@ -34,3 +34,51 @@ These follow README.md and NOTES.md, but could hurt a user.
 - Reruns stopped by SIGINT, SIGTERM, SIGHUP and SIGKILL, and one suspended past its timeout; 24 commands at once on one folder; 1,000 children at once, and too few file descriptors; and children that hang, linger or can't start.
 - Input from pipes and links, a run inside another's folder, a fold file cut short, CRLF, bad quoting, and names that aren't UTF-8.
 - A million records under `platt`, in ten shapes. Most took 2 to 6.5 s. Separated labels took 10 s, and ten scores of 1.7e308 took 32 s, where README.md says 2 to 5 s. Applying a million scores took under 3 s.
+
+## 2027-01-07, second review, at d616bd1
+One new bug, which loses scores and can leave wrong probabilities. The code hasn't changed since the review above, so its findings stand. The examples use README.md's records.csv.
+
+### Bug
+1. **A run that's still scoring writes into, and deletes from, a newer run that has taken its folder's name.** An analyst starts a slow run in the background, sees a mistake, removes or renames the folder, and starts again under the same name.
+
+   It deletes the new run's scores:
+
+       crossfit run records.csv out -- sh -c 'sleep 3; exit 1' &
+       sleep 1; rm -r out
+       crossfit run records.csv out -- sed 1s/x/score/; wait
+
+   It replaces the new run's results, with no warning:
+
+       K=000102030405060708090a0b0c0d0e0f
+       crossfit run records.csv exp --key $K -- sh -c 'sleep 3; sed 1s/x/score/' &
+       sleep 1; mv exp exp.old
+       crossfit run records.csv exp --key $K --map isotonic -- sed 1s/x/score/; wait
+
+   - Right answer: the second run's folder keeps its own scores and results. The first run may finish in the folder that it started in, or stop with an error. NOTES.md says that commands on one folder take turns, and that a folder never holds results from any map but its saved one (rule 10).
+   - Seen in the first: the second run prints "calibrated 1000 of 1000 records" and exits with 0. Two seconds later all five of its fold-N.csv are gone, and its calibrated.csv marks every record missing.
+   - Seen in the second: both runs exit with 0. exp/run.json says `isotonic`, but exp/calibrated.csv is byte for byte that of `platt`. Record r998 went from 0.997382 to 0.896434. exp.old gets no scores.
+   - Two models' scores can be mixed too. With the same key, the second run's model divided its scores by 1,000, and was slow on fold 2. The first run's scores were saved for that fold, and the second's own were thrown away. Both exited with 1, but a plain `rerun` then exited with 0. `apply` gave 0.462957 and 0.463193 for the scores 0.25 and 0.9, with no warning, in place of 0.256081 and 0.850716.
+   - A link does the same, with no folder removed. During a `crossfit rerun latest 2` that went on to fail, `ln -sfn two latest` moved the link from the run `one` to the run `two`. The rerun deleted two/fold-2.csv and both of that run's results.
+
+### For the owner to decide
+These follow README.md and NOTES.md, or aren't covered there, but could hurt a user.
+- **Should the run's folder be as private as the records?** From records with mode 600, under umask 022, `run` made a folder in which anyone can read the copy of the records, and every id and label in calibrated.csv. Only the logs have mode 600.
+- **Should `logit` say when it has held most scores at its limits?** With 2,000 scores around 1e-10 that do rise with their labels, every fold was flat, and the warning said that the "scores don't rise with their labels". The log loss was 0.694, against 0.480 for `isotonic`.
+- **Should a child's output have a limit?** With `yes` as the command, standing for a model that's stuck printing, 2 folds took 3.6 GB in the 2 s before `--timeout` stopped them. By default there's no timeout.
+- **Should a command be able to leave a helper running, or ask for a password?** A fold that printed all its scores and left a detached process failed, as NOTES.md says, so a command that always starts one can never succeed. One that reads the terminal fails too, which isn't documented.
+- **Should a timeout let the command clean up?** A script's trap on SIGTERM never ran, so it couldn't remove its files or cancel a remote job.
+
+### Seen, and not counted
+- If standard output is a full disk, `run`, `compare` and `apply` say so and exit with 101, where README.md gives 2 for a file error.
+- Records whose other columns share a name are refused, with a clear message, though `apply` allows that in its file.
+- A new folder named as `x/y/../z`, where x/y doesn't exist, is refused with "access is denied".
+- With every score a small multiple of 5e-324, `platt` was off by up to 0.006. No real model gives such scores.
+
+### Tried, and found right
+- `platt` on 200,000 to a million records, against a separate fit of one fold, in 11 shapes: odds over hundreds of orders of magnitude, scores piled at 0 and 1, far stand-ins for "unknown", rare labels and timestamps. All agreed to a millionth.
+- Size: a million records of 103 columns (7 s, 2.8 GB), a million in 100 folds (35 s), 2,000 records in 2,000 folds (3 s), and a million bins.
+- Arguments: options and `--` inside the scoring command, the edges of the numeric options, and folders with odd names or reached through a link.
+- 25 spellings of a score, ids with control characters, unnamed columns, and seven kinds of damage to run.json.
+- A remap of a folder copied with hard links, and reruns with symbolic links in place of its files. Nothing outside the folder was changed.
+- Running under `nohup`, with SIGCHLD ignored, and with standard error full or closed early. Children get the environment and no stray descriptors. They may leave their input unread, print through a helper, use Python's multiprocessing, or call `apply` on another folder.
+- Not tried: a second user, a read-only folder, or a full disk under the folder.
