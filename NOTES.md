@@ -1,7 +1,7 @@
 # Notes
 
 ## Open questions about the spec
-- **What should `apply` do with an id that's one of the run's own records?** The ticket fits one map on all the folds, but that fit has seen the record's label, which rule 1 forbids. So just those rows get the map that's fitted on the other folds, as in calibrated.csv, and a warning counts them. If a new file only reuses the run's ids for other things, such as row numbers, give it other ids to get the map of all the folds.
+None.
 
 ## Rules that must always hold
 1. Under every map, no record is calibrated by a fit that saw its own fold.
@@ -55,7 +55,7 @@
 
 ### Applying
 - A new id gets the run's saved map, fitted on the saved scores and labels of all the folds together.
-- An id that's one of the run's records gets the map of the other folds. If no other fold has records, there's no such map, and the file is refused.
+- An id that's one of the run's records gets the map of the other folds, as in calibrated.csv, since the map of all the folds has seen its label. A warning counts those rows. If no other fold has records, there's no such map, and the file is refused.
 - There's a warning if the map of all the folds is flat, even for a file with no rows, and for each flat map that one of the run's records gets.
 - A refusal prints nothing on standard output, and gives the first of these: a damaged folder, a missing fold, the file's first bad line, a saved score that `logit` can't take, a score in the file that it can't take, and an id with no map.
 - The file has to be UTF-8, and to name `id` and `score` once each. Other columns may share a name. Spaces around a score are ignored.
