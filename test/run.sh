@@ -83,6 +83,14 @@ mkdir kept/fold-2.log
 expect_exit 1 "$PROGRAM" rerun kept 2
 diff -r -x fold-2.log before kept
 
+# A folder whose records.csv is a link is refused, even if that link is how the records are named.
+mkdir linked
+ln -s ../in.csv linked/records.csv
+expect_exit 2 "$PROGRAM" run linked/records.csv linked -- touch scored
+[ "$(cat out err)" = "crossfit: linked/records.csv: it's a symbolic link, which isn't followed" ]
+[ "$(ls -A linked)" = records.csv ]
+[ ! -e scored ]
+
 # An id can't send escape codes to the terminal.
 printf 'id,label\nred\033[31m,1\ngreen\033[32m,0\n' > colors.csv
 expect_exit 1 "$PROGRAM" run colors.csv colors --folds 2 -- echo id,score
