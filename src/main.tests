@@ -1,9 +1,10 @@
 // These tests run the real main on a simulated machine.
 import exec
+import file_details
 import tasks
 import server/scenarios {
-  CommandResult, check_concurrent, read_file, remove_file, run_command, start_command, wait,
-  write_file,
+  CommandResult, check_concurrent, main_host, read_file, remove_file, run_command, start_command,
+  wait, write_file,
 }
 
 // With this key, a and d are in fold 1, g is in fold 2, and b and c are in fold 3.
@@ -133,6 +134,57 @@ test "a run may start beside hidden files, and its own records" with scenarios {
     write_file("out/records.csv", input)
     expect run_command(start) == complete
     expect read_file("out/.gitignore") == "*"
+  })
+}
+
+// Calls `f` on the simulated machine, as another program there would.
+fn on_disk<T>(f: fn() -> T fails io.Error) -> T {
+  main_host().run_function(() => f() catch e { panic("{e}") })
+}
+
+// Makes `at` a symbolic link, in place of any that's there.
+fn link(target: Path, at: Path) {
+  on_disk(() => io.remove(at))
+  on_disk(() => file_details.make_symlink(target, at))
+}
+
+fn names_in(folder: Path) -> List<Text> { on_disk(() => io.list_names(folder)) }
+
+const link_refusal = "out/records.csv: it's a symbolic link, which isn't followed"
+
+test "a run refuses a records.csv that's a link, wherever it leads and whatever is beside it"
+    with scenarios {
+  with_tool(() => {
+    write_file("other.csv", "my own")
+    write_file("out/.same", input)
+    write_file("out/{each(".gitignore", "notes.txt", "run.json")}", "my own")
+    target: Path =
+      each("../in.csv", "/here/in.csv", ".same", "../other.csv", "absent", "records.csv", "..")
+    link(target, at: "out/records.csv")
+
+    before = names_in("out")
+    records = each("in.csv", "out/records.csv")
+    expect run_command(start.replace("in.csv", records)) == refusal(link_refusal)
+    expect names_in("out") == before and Exec.calls.is_empty()
+    expect read_file("in.csv") == input and read_file("other.csv") == "my own"
+  })
+}
+
+test "every command can use a run whose records and folder were named through links"
+    with scenarios {
+  with_tool(() => {
+    write_file("out/{each(".gitignore", "records.csv")}", input)
+    write_file("new.csv", "id,score\nnew,1\n")
+    link("in.csv", at: "source")
+    link("out", at: "latest")
+    expect run_command(start.replace("in.csv out", "source latest")) == complete
+
+    folder = each("out", "latest")
+    expect run_command("rerun {folder} 2") == complete
+    expect run_command("remap {folder} platt") == complete
+    expect run_command("compare {folder}").exit_code == 0
+    expect run_command("apply {folder} new.csv") == applied("new,0.800000\n")
+    expect_complete_results()
   })
 }
 
