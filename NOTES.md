@@ -63,5 +63,5 @@ None.
 
 ### The folder
 - If any fold-N.csv is damaged or lacks its last line ending, `rerun`, `remap`, `compare` and `apply` are refused before they run or change anything.
-- `run` needs a folder that's new or empty, apart from hidden files and an identical records.csv.
+- `run` needs a folder that's new or empty, apart from hidden files and an identical records.csv. If records.csv is a symbolic link, wherever it leads, `run` says just that and exits with 2, before it reads the records. The records and the folder may be named through links.
 - Every command, even `compare` and `apply`, waits while another is using the same folder. `apply` reads its file in its turn, and ends its turn before it prints, so a slow reader holds nobody up.

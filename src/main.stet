@@ -116,6 +116,7 @@ fn perform(options: Options) -> Bool {
 }
 
 fn start_run(file: cli.File, path: Path, command: CommandLine, new_run: NewRun) -> RunFolder {
+  run_folder.refuse_linked_records(path)  // This comes first, since `file` may be that very link.
   text = io.read_text(file.path())
   run = RunFile {
     key: new_run.key else HashKey.generate(),

@@ -1,5 +1,6 @@
 // The folder that holds a run. The results in it are always worked out from the other files.
 import codec
+import file_details
 import io
 import json { Json }
 import sha256
@@ -47,6 +48,12 @@ fn unusable(path: Path, reason: Str) -> Unusable { Unusable { name: path.text(),
 
 fn run_path(folder: Path) -> Path { "{folder}/run.json" }
 
+// A run keeps its own copy of the records, so it can't start where that name is a link.
+pub fn refuse_linked_records(folder: Path) {
+  path: Path = "{folder}/records.csv"
+  if file_details.metadata(path, follow: false)?.kind == :link { fail io.error(path, :link) }
+}
+
 // Starts a run in a new or empty folder. `dataset` is what `records_text` holds.
 pub fn create(
   path: Path,
@@ -66,6 +73,7 @@ pub fn create(
 
   io.make_folders(path)
   lock = io.lock("{path}/")
+  refuse_linked_records(path)
   if io.exists(run_path(path)) { fail unusable(path, "it already holds a run") }
 
   // A start that was interrupted may have left these same records, and hidden temporary files.
