@@ -1088,3 +1088,21 @@ test "apply and another command at once act as if one ran after the other" with 
     check_concurrent("apply out new.csv", each("remap out isotonic", "rerun out 1"))
   })
 }
+
+test "a failing run doesn't delete the scores of a newer run that took its folder's name"
+    with scenarios {
+  with_tool(() => {
+    write_file("slow", "1 2 3")
+    first = start_command(start)
+    wait(5s)
+    on_disk(() => io.remove_tree("out"))
+    remove_file("slow")
+    expect run_command(start) == complete
+    second = files_in("out")
+
+    write_file("broken", "1 2 3")
+    expect first.wait_for_exit(1m) is not none
+    expect files_in("out") == second
+    expect (first.exit_code(), first.stdout()) == (2, "")
+  })
+}
