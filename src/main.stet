@@ -1,5 +1,6 @@
 // The command line of crossfit.
 import cli
+import exec
 import io
 import system
 import ./folds { Fold, FoldCount, HashKey }
@@ -36,6 +37,29 @@ claim never uses files except [
   RunFolder.remove_results,
   Scorer.start,
 ]
+
+// A path may lead to another run at any moment. So apart from reading its input, a command gives a
+// path only to open its folder, and reaches every file of the run through that open folder.
+claim never uses files except [
+  read_records,
+  runner.read_new_scores,
+  run_folder.refuse_linked_records,
+  io.Folder.open_or_create,
+  io.Folder.open_to_edit,
+  io.Folder.lock,
+  io.Folder.exists,
+  io.Folder.list_names,
+  io.Folder.read,
+  io.Folder.read_text,
+  io.Folder.open_to_write,
+  io.Folder.save,
+  io.Folder.save_new,
+  io.Folder.remove,
+  exec.start,
+]
+
+// Nor is a child's log named by a path.
+claim before exec.start(_, options) { options.error is not :file(_, _) }
 
 // Calibrates a model's scores, each with a map that was fitted on the other folds.
 data Options {
@@ -79,6 +103,9 @@ fn perform(options: Options) -> Bool {
       and using.timeout == (options.timeout else forever)
   }
 
+  // A folder is opened only once, since a second time might find another under its name.
+  claim io.Folder.open_or_create.calls.size + io.Folder.open_to_edit.calls.size <= 1
+
   // `apply` does none of the work that runs a program or changes a file.
   claim if options.action is :apply(_, _) {
     runner.score_and_calibrate never called and runner.remap never called and start_run never called
@@ -117,7 +144,7 @@ fn perform(options: Options) -> Bool {
 
 fn start_run(file: cli.File, path: Path, command: CommandLine, new_run: NewRun) -> RunFolder {
   run_folder.refuse_linked_records(path)  // This comes first, since `file` may be that very link.
-  text = io.read_text(file.path())
+  text = read_records(file.path())
   run = RunFile {
     key: new_run.key else HashKey.generate(),
     folds: new_run.folds,
@@ -133,6 +160,8 @@ fn start_run(file: cli.File, path: Path, command: CommandLine, new_run: NewRun) 
 
   run_folder.create(path, run, text, dataset)
 }
+
+fn read_records(file: Path) -> Text { io.read_text(file) }
 
 fn batches_to_rerun(folder: RunFolder, named: [Fold]) -> List<Batch> {
   folder.dataset.batches.filter(batch => if named.is_empty() {

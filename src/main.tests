@@ -1,6 +1,7 @@
 // These tests run the real main on a simulated machine.
 import exec
 import file_details
+import sim
 import tasks
 import server/scenarios {
   CommandResult, check_concurrent, main_host, read_file, remove_file, run_command, start_command,
@@ -1104,5 +1105,143 @@ test "a failing run doesn't delete the scores of a newer run that took its folde
     expect first.wait_for_exit(1m) is not none
     expect files_in("out") == second
     expect (first.exit_code(), first.stdout()) == (2, "")
+  })
+}
+
+// The name and the text of each file in a folder, logs included.
+fn contents(folder: Str) -> List<(Text, Text)> {
+  names_in("./{folder}").map(name => (name, read_file("{folder}/{name}") else panic("it's listed")))
+}
+
+fn fill(folder: Str, files: [(Text, Text)]) {
+  on_disk(() => io.make_folders("./{folder}"))
+  for (name, text) in files { write_file("{folder}/{name}", text) }
+}
+
+// The ways in which the name "out" can pass from a command's own folder to another run's.
+table Handover | own_before: Str | other_after: Str {
+  renamed      | "out"           | "out"
+  removed      | "out"           | "out"
+  relinked     | "own"           | "other"
+}
+
+// Afterwards the command's own folder is "own", if it's still there.
+fn Handover.happen(self) {
+  match self {
+    :renamed => on_disk(() => io.rename("out", "own", durable: false))
+    :removed => on_disk(() => io.remove_tree("out", durable: false))
+    :relinked => link("other", at: "out")
+  }
+
+  if self != :relinked { on_disk(() => io.rename("other", "out", durable: false)) }
+}
+
+const every_command: List<Text> = [
+  start.replace("-- model", "--jobs 1 -- model"),
+  "rerun out 1 2 3 --jobs 1",
+  "remap out logit",
+  "compare out",
+  "apply out new.csv",
+]
+
+// A folder's files before a command, and what the command does if it has the folder to itself.
+data Undisturbed { before: List<(Text, Text)>, after: List<(Text, Text)>, outcome: (Int, Text) }
+
+fn run_undisturbed(command: Str, folder: Str) -> Undisturbed {
+  before = contents(folder)
+  fill("{folder}-twin", before)
+  result = run_command(command.replace(" out", " {folder}-twin"))
+  Undisturbed {
+    before,
+    after: contents("{folder}-twin"),
+    outcome: (result.exit_code, result.stdout),
+  }
+}
+
+// Makes "out" a folder for the command, and "other" a run with other scores, logs and map. From
+// then on fold 2 fails. Returns what the command would do to each.
+fn make_two_folders(command: Str, handover: Handover) -> (Undisturbed, Undisturbed) {
+  write_file("new.csv", "id,score\nnew,0.25\n")
+  write_file("drift", "c d")
+  expect run_command(start_in("other", :isotonic)) == complete
+  for fold in 1..=3 { write_file("other/fold-{fold}.log", "the other run's") }
+  remove_file("drift")
+
+  own = handover.own_before
+  fill(own, [])
+  if not command.starts_with("run") { expect run_command(start_in(own, :platt)) == complete }
+  if handover == :relinked { link("own", at: "out") }
+  write_file("broken", "2")
+  (run_undisturbed(command, own), run_undisturbed(command, "other"))
+}
+
+test "a command that's waiting its turn keeps to the folder that it opened" with scenarios {
+  with_tool(() => {
+    (command, handover) = (each(every_command), each(Handover.all))
+    (own, other) = make_two_folders(command, handover)
+    turn = on_disk(() => io.lock("out/"))
+    waiting = start_command(command)
+    wait(5s)
+    handover.happen()
+    _ = take turn
+
+    outcome = (waiting.wait_for_exit(1m) else panic("it has its turn"), waiting.stdout())
+    expect contents(handover.other_after) == other.before
+    expect outcome == if handover == :removed { (2, "") } else { own.outcome }
+    if handover != :removed { expect contents("own") == own.after }
+  })
+}
+
+test "a command that's scoring keeps to the folder that it opened" with scenarios {
+  with_tool(() => {
+    (command, handover) = (each(every_command[..2]), each(Handover.all))
+    (own, other) = make_two_folders(command, handover)
+    write_file("slow", each("1", "2", "3"))
+    scoring = start_command(command)
+    wait(5s)
+    handover.happen()
+
+    outcome = (scoring.wait_for_exit(1m) else panic("its folds end"), scoring.stdout())
+    expect contents(handover.other_after) == other.before
+    expect outcome == if handover == :removed { (2, "") } else { own.outcome }
+    if handover != :removed { expect contents("own") == own.after }
+  })
+}
+
+test "whenever a folder's name is taken, a command uses just one of the two folders"
+    with scenarios {
+  with_tool(() => {
+    (command, handover) = (each(every_command), each(Handover.all))
+    (own, other) = make_two_folders(command, handover)
+    operation = each(1..=250)
+    (result, handed_over) =
+      sim.pause_at_file_operation(operation, 1m, () => run_command(command), _ => handover.happen())
+
+    if operation == 250 { expect handed_over is none }  // So no operation was left out.
+    if handed_over is none { handover.happen() }
+    outcome = (result.exit_code, result.stdout)
+    others = contents(handover.other_after)
+    if handover == :removed {
+      expect (others == other.before and (outcome == own.outcome or outcome == (2, "")))
+        or (others, outcome) == (other.after, other.outcome)
+    } else {
+      expect (contents("own"), others, outcome) == (own.after, other.before, own.outcome)
+        or (contents("own"), others, outcome) == (own.before, other.after, other.outcome)
+    }
+  })
+}
+
+test "a command changes no file that its folder shares with another run by a hard link"
+    with scenarios {
+  with_tool(() => {
+    command = each(every_command[1..])
+    (_, other) = make_two_folders(command, :renamed)
+    fill("copy", [])
+    for (name, _) in other.before {
+      on_disk(() => file_details.make_hard_link("other/{name}", at: "copy/{name}"))
+    }
+
+    _ = run_command(command.replace(" out", " copy"))
+    expect contents("other") == other.before and contents("copy") == other.after
   })
 }
