@@ -16,6 +16,7 @@ None.
 10. Even after a crash, a folder never holds results from any map but its saved one.
 11. `apply` never runs the scoring command, and changes no file.
 12. A probability from `apply` is between 0 and 1, and doesn't depend on the other rows of its file.
+13. A command never changes another run's files, or takes them for its own.
 
 ## Other rules
 ### Folds and scores
@@ -64,4 +65,7 @@ None.
 ### The folder
 - If any fold-N.csv is damaged or lacks its last line ending, `rerun`, `remap`, `compare` and `apply` are refused before they run or change anything.
 - `run` needs a folder that's new or empty, apart from hidden files and an identical records.csv. If records.csv is a symbolic link, wherever it leads, `run` says just that and exits with 2, before it reads the records. The records and the folder may be named through links.
+- A command keeps to the folder that it opened, logs included, also while it waits its turn. If that's renamed, or a link to it is moved, the command finishes there, though its messages still give the name that it was given. If it's removed, a command that has more to read or write there prints nothing on standard output, and exits with 2.
+- A symbolic link in place of one of the run's files isn't followed, so reading or writing that file fails. The exception is an older run's records.csv that leads to another file of the folder.
+- Each attempt's log is a new file, so a copy of the folder that was made with hard links keeps its own logs.
 - Every command, even `compare` and `apply`, waits while another is using the same folder. `apply` reads its file in its turn, and ends its turn before it prints, so a slow reader holds nobody up.

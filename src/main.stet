@@ -29,7 +29,9 @@ claim never uses runner.record except [runner.score_and_calibrate]
 claim never uses files except [
   files.read,
   run_folder.create,
-  io.lock,
+  io.Folder.open_to_edit,
+  io.Folder.lock,
+  RunFolder.new_log,
   RunFolder.save_scores,
   RunFolder.remove_scores,
   RunFolder.save_map,
@@ -44,6 +46,7 @@ claim never uses files except [
   read_records,
   runner.read_new_scores,
   run_folder.refuse_linked_records,
+  run_folder.find_records,
   io.Folder.open_or_create,
   io.Folder.open_to_edit,
   io.Folder.lock,
@@ -55,6 +58,7 @@ claim never uses files except [
   io.Folder.save,
   io.Folder.save_new,
   io.Folder.remove,
+  exec.check_exists,
   exec.start,
 ]
 
@@ -94,6 +98,10 @@ fn Options.scorer(self, command: CommandLine) -> Scorer {
   Scorer { command, jobs: @jobs, timeout: @timeout else forever }
 }
 
+spec fn has_opened_no_folder() -> Bool {
+  io.Folder.open_or_create never returned _ and io.Folder.open_to_edit never returned _
+}
+
 // Returns true if all went well, with every record calibrated.
 fn perform(options: Options) -> Bool {
   // Every action scores with the command that's saved in its run, and with the limits it was given.
@@ -104,7 +112,8 @@ fn perform(options: Options) -> Bool {
   }
 
   // A folder is opened only once, since a second time might find another under its name.
-  claim io.Folder.open_or_create.calls.size + io.Folder.open_to_edit.calls.size <= 1
+  claim before io.Folder.open_or_create(_) { has_opened_no_folder() }
+  claim before io.Folder.open_to_edit(_) { has_opened_no_folder() }
 
   // `apply` does none of the work that runs a program or changes a file.
   claim if options.action is :apply(_, _) {

@@ -1110,7 +1110,7 @@ test "a failing run doesn't delete the scores of a newer run that took its folde
 
 // The name and the text of each file in a folder, logs included.
 fn contents(folder: Str) -> List<(Text, Text)> {
-  names_in("./{folder}").map(name => (name, read_file("{folder}/{name}") else panic("it's listed")))
+  names_in("./{folder}").map(name => (name, on_disk(() => io.read_text("./{folder}/{name}"))))
 }
 
 fn fill(folder: Str, files: [(Text, Text)]) {
@@ -1243,5 +1243,31 @@ test "a command changes no file that its folder shares with another run by a har
 
     _ = run_command(command.replace(" out", " copy"))
     expect contents("other") == other.before and contents("copy") == other.after
+  })
+}
+
+test "an older run opens if its records.csv is a link within the folder, but not out of it"
+    with scenarios {
+  with_tool(() => {
+    expect run_command(start) == complete
+    write_file("out/.records", input)
+    link(".records", at: "out/records.csv")
+    expect run_command("rerun out 2") == complete
+
+    link("../in.csv", at: "out/records.csv")
+    expect run_command("rerun out 2") == refusal(link_refusal)
+  })
+}
+
+test "a run refuses a records.csv that became a link while it waited its turn" with scenarios {
+  with_tool(() => {
+    fill("out", [])
+    turn = on_disk(() => io.lock("out/"))
+    waiting = start_command(start)
+    wait(5s)
+    link("../in.csv", at: "out/records.csv")
+    _ = take turn
+    expect waiting.wait_for_exit(1m) == 2 and waiting.stderr() == refusal(link_refusal).stderr
+    expect names_in("out") == ["records.csv"]
   })
 }

@@ -31,7 +31,7 @@ pub fn digest(records_text: Str) -> Text { codec.hex(sha256.sha256(records_text)
 
 // Other commands on the same folder wait for as long as this value exists.
 pub type RunFolder {
-  path: Path,
+  folder: io.Folder,  // It stays the same folder, whatever becomes of its name.
   pub readonly run: RunFile,
   pub readonly dataset: Dataset,
   _lock: io.Lock,
@@ -44,13 +44,20 @@ pub Unusable is Shown {
   fn text(self) -> Text { "{@name}: {@reason}" }
 }
 
-fn unusable(path: Path, reason: Str) -> Unusable { Unusable { name: path.text(), reason } }
+fn unusable(name: Str, reason: Str) -> Unusable { Unusable { name, reason } }
 
-fn run_path(folder: Path) -> Path { "{folder}/run.json" }
+const run_name = "run.json"
+const records_name = "records.csv"
+const calibrated_name = "calibrated.csv"
+const reliability_name = "reliability.csv"
+
+fn scores_name(fold: Fold) -> Text { "fold-{fold}.csv" }
+
+fn log_name(fold: Fold) -> Text { "fold-{fold}.log" }
 
 // A run keeps its own copy of the records, so it can't start where that name is a link.
 pub fn refuse_linked_records(folder: Path) {
-  path: Path = "{folder}/records.csv"
+  path: Path = "{folder}/{records_name}"
   if file_details.metadata(path, follow: false)?.kind == :link { fail io.error(path, :link) }
 }
 
@@ -62,65 +69,89 @@ pub fn create(
   take dataset: Dataset,
 ) -> RunFolder {
   // Nothing is saved until the folder is locked, and then found to hold no run.
-  claim before io.exists(_) { io.lock returned _ }
-  claim before io.save(_, _, _) {
-    any io.exists(checked) returned is_there { checked == run_path(path) and not is_there }
+  claim before io.Folder.exists(_, _) { io.Folder.lock returned _ }
+  claim before io.Folder.save(_, _, _, _, _) {
+    any io.Folder.exists(_, checked) returned is_there { checked == run_name and not is_there }
   }
 
   // The run exists once run.json does, so that comes last.
-  claim before io.save_new(_, _) { io.save returned _ }
-  claim never uses files except [files.read, io.make_folders, io.lock, io.save, io.save_new]
+  claim before io.Folder.save_new(_, _, _, _, _) { io.Folder.save returned _ }
+  claim never uses files except [
+    files.read,
+    io.Folder.open_or_create,
+    io.Folder.lock,
+    io.Folder.save,
+    io.Folder.save_new,
+  ]
 
-  io.make_folders(path)
-  lock = io.lock("{path}/")
-  refuse_linked_records(path)
-  if io.exists(run_path(path)) { fail unusable(path, "it already holds a run") }
+  folder = io.Folder.open_or_create(path)
+  lock = folder.lock()
+  if folder.exists(run_name) { fail unusable(folder.name, "it already holds a run") }
 
   // A start that was interrupted may have left these same records, and hidden temporary files.
-  for name in io.list_names(path) {
+  // Reading them fails if they've become a link meanwhile.
+  for name in folder.list_names() {
     is_harmless = name.starts_with(".")
-      or (name == "records.csv" and io.read("{path}/records.csv") == records_text.bytes)
-    if not is_harmless { fail unusable(path, "it isn't empty") }
+      or (name == records_name and folder.read(records_name) == records_text.bytes)
+    if not is_harmless { fail unusable(folder.name, "it isn't empty") }
   }
 
-  io.save("{path}/records.csv", records_text)
-  io.save_new(run_path(path), run.to_json())
-  RunFolder { path, run, dataset, _lock: lock }
+  folder.save(records_name, records_text)
+  folder.save_new(run_name, run.to_json())
+  RunFolder { folder, run, dataset, _lock: lock }
 }
 
 pub fn open(path: Path) -> RunFolder {
-  claim never uses files except [files.read, io.lock]
+  claim never uses files except [files.read, io.Folder.open_to_edit, io.Folder.lock]
   claim never uses programs
 
-  lock = io.lock("{path}/")
-  run = json.decode_saved<RunFile>(io.read(run_path(path))) catch json.Error(problem) {
-    fail unusable(run_path(path), "{problem}")
+  folder = io.Folder.open_to_edit(path)
+  copy_name = find_records(folder, path)
+  lock = folder.lock()
+  run = json.decode_saved<RunFile>(folder.read(run_name)) catch json.Error(problem) {
+    fail unusable(folder.name_of(run_name), "{problem}")
   }
 
-  records_path: Path = "{path}/records.csv"
-  text = io.read_text(records_path)
+  text = folder.read_text(copy_name)
   if digest(text) != run.records_sha256 {
-    fail unusable(records_path, "it has changed since the run began")
+    fail unusable(folder.name_of(records_name), "it has changed since the run began")
   }
 
   dataset = records.parse(text, run.split()) catch problem {
-    fail unusable(records_path, "{problem}")
+    fail unusable(folder.name_of(records_name), "{problem}")
   }
 
-  RunFolder { path, run, dataset, _lock: lock }
+  RunFolder { folder, run, dataset, _lock: lock }
 }
 
-pub fn RunFolder.log_path(self, fold: Fold) -> Path { "{@path}/fold-{fold}.log" }
+// Returns the name of the run's copy of the records. In an older run, records.csv may be a link to
+// another file of the folder.
+fn find_records(folder: io.Folder, path: Path) -> Text {
+  if folder.stat(records_name)?.kind != :link { return records_name }
+  file_details.resolve_inside_text(path, records_name, :follow) catch _ {
+    fail folder.error(records_name, :link)
+  }
+}
 
-fn RunFolder.scores_path(self, fold: Fold) -> Path { "{@path}/fold-{fold}.csv" }
+pub fn RunFolder.describe_log(self, fold: Fold) -> Text { @folder.name_of(log_name(fold)) }
 
-fn RunFolder.calibrated_path(self) -> Path { "{@path}/calibrated.csv" }
+// Returns an empty log. It's a new file, since a copy of the folder may share the old one.
+pub fn RunFolder.new_log(self, fold: Fold) -> io.File {
+  name = log_name(fold)
+  @check_not_removed()
+  @folder.save(name, "", mode: 0o600, durable: false)
+  @folder.open_to_write(name, create: false)
+}
 
-fn RunFolder.reliability_path(self) -> Path { "{@path}/reliability.csv" }
+fn RunFolder.check_not_removed(self) {
+  if not @folder.exists(run_name) {
+    fail unusable(@folder.name, "the run was removed while this command was using it")
+  }
+}
 
 // A removal that isn't durable could be undone by a power cut.
-pub spec fn is_removed(file: Path) -> Bool {
-  any io.remove(path, is_durable) returned _ { path == file and is_durable }
+pub spec fn is_removed(file: Str) -> Bool {
+  any io.Folder.remove(_, name, is_durable) returned _ { name == file and is_durable }
 }
 
 // Returns none if the fold has no scores.
@@ -129,73 +160,75 @@ pub fn RunFolder.read_scores(self, batch: Batch) -> Scores? {
     every id in batch.ids { found.has(id) }
   }
 
-  path = @scores_path(batch.fold)
-  saved = io.read(path) catch io.Error { reason: :missing, .. } { return none }
+  name = scores_name(batch.fold)
+  saved = @folder.read(name) catch io.Error { reason: :missing, .. } {
+    @check_not_removed()
+    return none
+  }
+
   scores.parse_saved(saved, batch.ids) catch problem {
-    fail unusable(path, "{problem}. Delete it to have that fold scored again")
+    fail unusable(@folder.name_of(name), "{problem}. Delete it to have that fold scored again")
   }
 }
 
 pub fn RunFolder.save_scores(self, batch: Batch, found: Scores) {
   // The results go first, and the scores are on disk before any are worked out from them.
-  claim before io.save(path, _, is_durable) {
-    path == @scores_path(batch.fold) and is_durable and RunFolder.remove_results returned _
+  claim before io.Folder.save(_, name, _, _, is_durable) {
+    name == scores_name(batch.fold) and is_durable and RunFolder.remove_results returned _
   }
 
-  claim if succeeds { io.save returned _ }
-  claim never uses files except [io.save, RunFolder.remove_results]
+  claim if succeeds { io.Folder.save returned _ }
+  claim never uses files except [io.Folder.save, RunFolder.remove_results]
 
   @remove_results()
-  io.save(@scores_path(batch.fold), scores.to_csv(found, batch.ids))
+  @folder.save(scores_name(batch.fold), scores.to_csv(found, batch.ids))
 }
 
 pub fn RunFolder.remove_scores(self, batch: Batch) {
   // The results go first, and nothing else is removed.
-  claim before io.remove(path, _) {
-    path == @calibrated_path()
-      or path == @reliability_path()
-      or (path == @scores_path(batch.fold) and RunFolder.remove_results returned _)
+  claim before io.Folder.remove(_, name, _) {
+    name == calibrated_name
+      or name == reliability_name
+      or (name == scores_name(batch.fold) and RunFolder.remove_results returned _)
   }
 
-  claim if succeeds { is_removed(@scores_path(batch.fold)) }
-  claim never uses files except [io.remove]
+  claim if succeeds { is_removed(scores_name(batch.fold)) }
+  claim never uses files except [io.Folder.remove]
 
   @remove_results()
-  io.remove(@scores_path(batch.fold))
+  @folder.remove(scores_name(batch.fold))
 }
 
 pub fn RunFolder.save_map(edit self, map: MapName) {
   // The old map's results go first, and the new map is on disk before any are worked out from it.
-  claim before io.save(path, _, is_durable) {
-    path == run_path(old @path) and is_durable and RunFolder.remove_results returned _
+  claim before io.Folder.save(_, name, _, _, is_durable) {
+    name == run_name and is_durable and RunFolder.remove_results returned _
   }
 
   // Only the map changes, and what's saved is the run that's used from now on.
   claim if succeeds {
     identical(@run, RunFile { ..old @run, map })
-      and last io.save(_, contents, _) returned _
+      and last io.Folder.save(_, _, contents, _, _) returned _
       and contents == @run.to_json().bytes
   }
 
-  claim never uses files except [io.save, RunFolder.remove_results]
+  claim never uses files except [io.Folder.save, RunFolder.remove_results]
 
   @remove_results()
   run = RunFile { ..@run, map }
-  io.save(run_path(@path), run.to_json())
+  @folder.save(run_name, run.to_json())
   @run = run
 }
 
 // This comes before any change to the scores or the map, so a crash can't leave stale results.
 pub fn RunFolder.remove_results(self) {
-  claim if succeeds {
-    is_removed(@calibrated_path()) and is_removed(@reliability_path())
-  }
+  claim if succeeds { is_removed(calibrated_name) and is_removed(reliability_name) }
 
-  io.remove(@calibrated_path())
-  io.remove(@reliability_path())
+  @folder.remove(calibrated_name)
+  @folder.remove(reliability_name)
 }
 
 pub fn RunFolder.save_results(self, calibrated_csv: Str, reliability_csv: Str) {
-  io.save(@calibrated_path(), calibrated_csv)
-  io.save(@reliability_path(), reliability_csv)
+  @folder.save(calibrated_name, calibrated_csv)
+  @folder.save(reliability_name, reliability_csv)
 }

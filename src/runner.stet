@@ -139,7 +139,7 @@ fn score(folder: RunFolder, batches: [Batch], using: Scorer) -> Bool {
   var is_reproduced = true
   using.run(
     batches,
-    fold => folder.log_path(fold),
+    fold => folder.new_log(fold),
     (batch, attempt) => {
       if not record(folder, batch, attempt) { is_reproduced = false }
     },
@@ -183,7 +183,7 @@ fn record(folder: RunFolder, batch: Batch, attempt: Attempt) -> Bool {
   }
 
   if attempt is :failed(why) | :not_started(why) {
-    warn("fold {batch.fold} failed: {why} (log: {folder.log_path(batch.fold).text()})")
+    warn("fold {batch.fold} failed: {why} (log: {folder.describe_log(batch.fold)})")
   }
 
   match attempt {

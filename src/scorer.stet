@@ -1,6 +1,7 @@
 // Runs the user's scoring command on folds, as parallel children.
 import children { Children }
-import exec
+import exec { Exec }
+import io
 import ./folds { Fold }
 import ./records { Batch }
 import ./scores { InvalidScores, Scores }
@@ -45,11 +46,11 @@ fn describe(status: exec.ExitStatus) -> Text {
 const helper_grace = 2s
 
 // Runs the command on each batch, and passes on each attempt as soon as it ends. A child's standard
-// error goes to the file that `log_of` names.
+// error goes to the file that `new_log` opens.
 pub fn Scorer.run<E>(
   self,
   batches: [Batch],
-  log_of: fn(Fold) -> Path,
+  new_log: fn(Fold) -> io.File fails E | io.Error,
   on_end: fn(Batch, Attempt) fails E,
 ) {
   // A child's key is the position of its batch. Its whole input is queued by one `send`.
@@ -59,7 +60,12 @@ pub fn Scorer.run<E>(
   while ended < batches.size {
     while started < batches.size and started - ended < @jobs {
       batch = batches[started]
-      @start(edit running, started, batch, log_of(batch.fold))
+      child = @start(batch.fold, new_log)
+      if not running.add(started, child, timeout: @timeout) { panic("each batch starts once") }
+
+      // A child that takes no input has already failed or ended, which its `exited` event will say.
+      _ = running.send(started, batch.input)
+      running.close(started)
       started += 1
     }
 
@@ -78,21 +84,27 @@ pub fn Scorer.run<E>(
   }
 }
 
-fn Scorer.start(self, edit running: Children<Int>, key: Int, batch: Batch, log: Path) {
+fn Scorer.start<E>(
+  self,
+  fold: Fold,
+  new_log: fn(Fold) -> io.File fails E | io.Error,
+) -> exec.StartResult {
+  command = exec.any_program(@command[0], @command[1..])
   options = exec.Start {
     input: :pipe,
     output: :pipe,
-    error: :file(log, :truncate),
-    env: [exec.Variable { name: "CROSSFIT_FOLD", value: "{batch.fold}" }],
+    env: [exec.Variable { name: "CROSSFIT_FOLD", value: "{fold}" }],
     group: :tree(helper_grace),
   }
 
-  child = exec.start(exec.any_program(@command[0], @command[1..]), options)
-  if not running.add(key, child, timeout: @timeout) { panic("each batch starts once") }
+  // If there's no program to run, the start says why, and the fold keeps its earlier log.
+  exec.check_exists(command, options) catch _ { return exec.start(command, options) }
 
-  // A child that takes no input has already failed or ended, which its `exited` event will say.
-  _ = running.send(key, batch.input)
-  running.close(key)
+  log = new_log(fold) catch io.Error(problem) { return :failed(problem.reason) }
+  match Exec.from_file(log.handle, 0) {
+    :ok(stream) => exec.start(command, exec.Start { ..options, error: :conn(stream.id()) })
+    :failed(reason) => :failed(reason)
+  }
 }
 
 fn judge(ending: exec.RunResult, output: [u8], ids: [Text]) -> Attempt {

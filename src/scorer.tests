@@ -1,6 +1,8 @@
 import exec { FakeExec, FakeStreams, Script, Scripts }
+import system { FakeDisk }
 
 with Exec, Scripts = FakeExec.new(), Net = FakeStreams.new()
+with Fs, Disk, FileInfo, FileControl = FakeDisk.new()
 
 fn batch(fold: Fold, id: Str) -> Batch { Batch { fold, ids: [id], input: "id\n{id}\n" } }
 
@@ -19,7 +21,7 @@ fn attempts(batches: [Batch], jobs: JobCount = 4) -> List<Text> {
   var lines = List<Text>()
   scorer.run(
     batches,
-    fold => "logs/{fold}",
+    fold => io.open_to_write("./{fold}.log", durable: false),
     (done, attempt) => {
       outcome = match attempt {
         :scored(found) => "{found.values()}"

@@ -71,6 +71,7 @@ expect_text err "fold 1 failed: the command wasn't found"
 printf '#!/bin/sh\n%s\n' "$model" > script
 chmod +x script
 expect_exit 0 "$PROGRAM" run in.csv kept -- ./script
+echo 'an earlier complaint' > kept/fold-2.log
 cp -R kept before
 mv script elsewhere
 expect_exit 1 "$PROGRAM" rerun kept 2
