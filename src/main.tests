@@ -1271,3 +1271,21 @@ test "a run refuses a records.csv that became a link while it waited its turn" w
     expect names_in("out") == ["records.csv"]
   })
 }
+
+fn set_mode(path: Path, mode: Int) { on_disk(() => file_details.chmod(path, mode)) }
+
+// The mode of each file in a folder, hidden ones included.
+fn modes_in(folder: Path) -> Map<Text, Int> {
+  Map.of(names_in(folder), name => {
+    found = on_disk(() => file_details.metadata("{folder}/{name}", follow: false))
+    (name, found?.mode else panic("it's listed"))
+  })
+}
+
+test "private records make a private run" with scenarios {
+  with_tool(() => {
+    set_mode("in.csv", 0o600)
+    expect run_command(start) == complete
+    expect modes_in("out").values() == List.filled(10, 0o600)
+  })
+}
