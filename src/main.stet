@@ -5,6 +5,7 @@ import io
 import system
 import ./folds { Fold, FoldCount, HashKey }
 import ./maps { MapName }
+import ./privacy { Privacy }
 import ./records { Batch }
 import ./reliability { BinCount }
 import ./run_folder { RunFile, RunFolder, Unusable }
@@ -40,6 +41,10 @@ claim never uses files except [
   Scorer.start,
 ]
 
+// Files are made only where the run's privacy is applied.
+claim never uses io.Folder.save except [RunFolder.save]
+claim never uses io.Folder.save_new except [run_folder.create]
+
 // A path may lead to another run at any moment. So apart from reading its input, a command gives a
 // path only to open its folder, and reaches every file of the run through that open folder.
 claim never uses files except [
@@ -53,11 +58,13 @@ claim never uses files except [
   io.Folder.exists,
   io.Folder.list_names,
   io.Folder.read,
-  io.Folder.read_text,
+  io.Folder.open,
   io.Folder.open_to_write,
   io.Folder.save,
   io.Folder.save_new,
   io.Folder.remove,
+  privacy.read_records,
+  Privacy.close,
   exec.check_exists,
   exec.start,
 ]
@@ -153,7 +160,7 @@ fn perform(options: Options) -> Bool {
 
 fn start_run(file: cli.File, path: Path, command: CommandLine, new_run: NewRun) -> RunFolder {
   run_folder.refuse_linked_records(path)  // This comes first, since `file` may be that very link.
-  text = read_records(file.path())
+  (text, records_privacy) = read_records(file.path())
   run = RunFile {
     key: new_run.key else HashKey.generate(),
     folds: new_run.folds,
@@ -167,10 +174,10 @@ fn start_run(file: cli.File, path: Path, command: CommandLine, new_run: NewRun) 
     fail Unusable { name: file.text(), reason: "{problem}" }
   }
 
-  run_folder.create(path, run, text, dataset)
+  run_folder.create(path, run, text, records_privacy, dataset)
 }
 
-fn read_records(file: Path) -> Text { io.read_text(file) }
+fn read_records(file: Path) -> (Text, Privacy) { privacy.read_records(io.open(file)) }
 
 fn batches_to_rerun(folder: RunFolder, named: [Fold]) -> List<Batch> {
   folder.dataset.batches.filter(batch => if named.is_empty() {

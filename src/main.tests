@@ -1273,7 +1273,10 @@ test "a run refuses a records.csv that became a link while it waited its turn" w
   })
 }
 
-fn set_mode(path: Path, mode: Int) { on_disk(() => file_details.chmod(path, mode)) }
+fn set_mode(path: Path, mode: Int) {
+  on_disk(() => file_details.chmod(path, mode))
+  on_disk(() => io.sync(path))  // Or a simulated power cut would undo it.
+}
 
 // Each file in the folder out, hidden ones included.
 fn details_in_out() -> Map<Text, unix.Metadata> {
@@ -1392,5 +1395,17 @@ test "no file that's made from private records is ever open, even before it has 
       shared = earlier.values().first_where(each_file => each_file.inode == file.inode)
       expect (name, file.mode) == (name, shared?.mode else 0o600)
     }
+  })
+}
+
+test "a crash or a disk failure while a file is being closed loses nothing" with scenarios {
+  with_tool(() => {
+    make_open_run()
+    set_mode("out/records.csv", 0o600)
+    _ = simulate(() => run_command("remap out platt"))
+    expect run_command("remap out platt").exit_code == 1
+    expect details_in_out()["run.json"].mode == 0o600
+    expect run_command("rerun out") == complete
+    expect_complete_results()
   })
 }

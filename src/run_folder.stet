@@ -6,6 +6,7 @@ import json { Json }
 import sha256
 import ./folds { Fold, FoldCount, HashKey, Split }
 import ./maps { MapName }
+import ./privacy { Mode, Privacy }
 import ./records { Batch, Dataset }
 import ./reliability { BinCount }
 import ./scorer { CommandLine }
@@ -32,6 +33,7 @@ pub fn digest(records_text: Str) -> Text { codec.hex(sha256.sha256(records_text)
 // Other commands on the same folder wait for as long as this value exists.
 pub type RunFolder {
   folder: io.Folder,  // It stays the same folder, whatever becomes of its name.
+  privacy: Privacy,
   pub readonly run: RunFile,
   pub readonly dataset: Dataset,
   _lock: io.Lock,
@@ -51,6 +53,9 @@ const records_name = "records.csv"
 const calibrated_name = "calibrated.csv"
 const reliability_name = "reliability.csv"
 
+// A new file's mode, before the umask and the run's privacy are applied.
+const usual_mode = 0o666
+
 fn scores_name(fold: Fold) -> Text { "fold-{fold}.csv" }
 
 fn log_name(fold: Fold) -> Text { "fold-{fold}.log" }
@@ -66,6 +71,7 @@ pub fn create(
   path: Path,
   take run: RunFile,
   records_text: Str,
+  take records_privacy: Privacy,
   take dataset: Dataset,
 ) -> RunFolder {
   // Nothing is saved until the folder is locked, and then found to hold no run.
@@ -80,7 +86,7 @@ pub fn create(
     files.read,
     io.Folder.open_or_create,
     io.Folder.lock,
-    io.Folder.save,
+    RunFolder.save,
     io.Folder.save_new,
   ]
 
@@ -96,9 +102,10 @@ pub fn create(
     if not is_harmless { fail unusable(folder.name, "it isn't empty") }
   }
 
-  folder.save(records_name, records_text)
-  folder.save_new(run_name, run.to_json())
-  RunFolder { folder, run, dataset, _lock: lock }
+  created = RunFolder { folder, privacy: records_privacy, run, dataset, _lock: lock }
+  created.save(records_name, records_text)
+  created.folder.save_new(run_name, created.run.to_json(), mode: created.privacy.limit(usual_mode))
+  created
 }
 
 pub fn open(path: Path) -> RunFolder {
@@ -112,7 +119,7 @@ pub fn open(path: Path) -> RunFolder {
     fail unusable(folder.name_of(run_name), "{problem}")
   }
 
-  text = folder.read_text(copy_name)
+  (text, records_privacy) = privacy.read_records(folder.open(copy_name))
   if digest(text) != run.records_sha256 {
     fail unusable(folder.name_of(records_name), "it has changed since the run began")
   }
@@ -121,7 +128,7 @@ pub fn open(path: Path) -> RunFolder {
     fail unusable(folder.name_of(records_name), "{problem}")
   }
 
-  RunFolder { folder, run, dataset, _lock: lock }
+  RunFolder { folder, privacy: records_privacy, run, dataset, _lock: lock }
 }
 
 // Returns the name of the run's copy of the records. In an older run, records.csv may be a link to
@@ -133,13 +140,27 @@ fn find_records(folder: io.Folder, path: Path) -> Text {
   }
 }
 
+fn RunFolder.save(self, name: Str, text: Str, mode: Mode = usual_mode, durable: Bool = true) {
+  // Whether the file is new or replaces another, it's closed before anything is written.
+  claim before io.Folder.save(_, saving, _, new_mode, _) {
+    new_mode == @privacy.limit(mode)
+      and last Privacy.close(_, _, closed) returned _
+      and closed == saving
+  }
+
+  claim never uses files except [Privacy.close, io.Folder.save]
+
+  @privacy.close(@folder, name)
+  @folder.save(name, text, mode: @privacy.limit(mode), durable: durable)
+}
+
 pub fn RunFolder.describe_log(self, fold: Fold) -> Text { @folder.name_of(log_name(fold)) }
 
 // Returns an empty log. It's a new file, since a copy of the folder may share the old one.
 pub fn RunFolder.new_log(self, fold: Fold) -> io.File {
   name = log_name(fold)
   @check_not_removed()
-  @folder.save(name, "", mode: 0o600, durable: false)
+  @save(name, "", mode: 0o600, durable: false)
   @folder.open_to_write(name, create: false)
 }
 
@@ -178,10 +199,10 @@ pub fn RunFolder.save_scores(self, batch: Batch, found: Scores) {
   }
 
   claim if succeeds { io.Folder.save returned _ }
-  claim never uses files except [io.Folder.save, RunFolder.remove_results]
+  claim never uses files except [RunFolder.save, RunFolder.remove_results]
 
   @remove_results()
-  @folder.save(scores_name(batch.fold), scores.to_csv(found, batch.ids))
+  @save(scores_name(batch.fold), scores.to_csv(found, batch.ids))
 }
 
 pub fn RunFolder.remove_scores(self, batch: Batch) {
@@ -212,11 +233,11 @@ pub fn RunFolder.save_map(edit self, map: MapName) {
       and contents == @run.to_json().bytes
   }
 
-  claim never uses files except [io.Folder.save, RunFolder.remove_results]
+  claim never uses files except [RunFolder.save, RunFolder.remove_results]
 
   @remove_results()
   run = RunFile { ..@run, map }
-  @folder.save(run_name, run.to_json())
+  @save(run_name, run.to_json())
   @run = run
 }
 
@@ -229,6 +250,6 @@ pub fn RunFolder.remove_results(self) {
 }
 
 pub fn RunFolder.save_results(self, calibrated_csv: Str, reliability_csv: Str) {
-  @folder.save(calibrated_name, calibrated_csv)
-  @folder.save(reliability_name, reliability_csv)
+  @save(calibrated_name, calibrated_csv)
+  @save(reliability_name, reliability_csv)
 }
