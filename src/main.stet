@@ -122,6 +122,10 @@ fn perform(options: Options) -> Bool {
   claim before io.Folder.open_or_create(_) { has_opened_no_folder() }
   claim before io.Folder.open_to_edit(_) { has_opened_no_folder() }
 
+  // Input may be slow to come, so it's read before any folder is locked.
+  claim before read_records(_) { io.Folder.lock never called }
+  claim before runner.read_new_scores(_) { io.Folder.lock never called }
+
   // `apply` does none of the work that runs a program or changes a file.
   claim if options.action is :apply(_, _) {
     runner.score_and_calibrate never called and runner.remap never called and start_run never called

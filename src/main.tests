@@ -1072,6 +1072,21 @@ test "apply refuses a damaged folder, and changes nothing" with scenarios {
   })
 }
 
+test "a damaged folder or a missing fold comes before whatever is wrong with apply's file"
+    with scenarios {
+  with_tool(() => {
+    expect run_command(start) == complete
+    write_file("good.csv", "id,score\nnew,1\n")
+    write_file("latin.csv", concat(["id,score\n", [0xe9], ",1\n"]))
+    write_file("folder/file", "")
+    remove_file("out/{each("fold-2.csv", "records.csv", "run.json")}")
+
+    refused = run_command("apply out good.csv")
+    expect refused.exit_code == 2
+    expect run_command("apply out {each("absent", "folder", "latin.csv", "in.csv")}") == refused
+  })
+}
+
 test "apply waits for a run that's still scoring" with scenarios {
   with_tool(() => {
     write_file("slow", "2")
