@@ -18,6 +18,7 @@ None.
 12. A probability from `apply` is between 0 and 1, and doesn't depend on the other rows of its file.
 13. A command never changes another run's files, or takes them for its own.
 14. A run's files are closed to the group, or to others, if its records were, even while they're being written.
+15. A command that's waiting for its input holds no other command up.
 
 ## Other rules
 ### Folds and scores
@@ -71,4 +72,5 @@ None.
 - If the records' mode doesn't let the group read them, the group gets no access to any file of the run, and the same goes for others. Only the mode counts, even for a pipe, and not the records' owner, group, ACL or folder. `rerun` and `remap` go by the folder's records.csv, and leave alone the files that they don't write.
 - Apart from that, a new file follows the umask, a new log has mode 600, and a file that's replaced keeps its mode. One that has to be closed loses any ACL. The folder itself always follows the umask.
 - Each attempt's log is a new file, so a copy of the folder that was made with hard links keeps its own logs.
-- Every command, even `compare` and `apply`, waits while another is using the same folder. `apply` reads its file in its turn, and ends its turn before it prints, so a slow reader holds nobody up.
+- Every command, even `compare` and `apply`, waits while another is using the same folder. `apply` ends its turn before it prints, so a slow reader holds nobody up.
+- `run` and `apply` read all their input before they open the folder, and use whichever folder has that name by then. So `apply` doesn't refuse even an absent folder until its input has ended.

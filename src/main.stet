@@ -126,6 +126,11 @@ fn perform(options: Options) -> Bool {
   claim before read_records(_) { io.Folder.lock never called }
   claim before runner.read_new_scores(_) { io.Folder.lock never called }
 
+  // What's applied is what was read.
+  claim before runner.apply(_, _, given) {
+    last runner.read_new_scores returned received and identical(given, received)
+  }
+
   // `apply` does none of the work that runs a program or changes a file.
   claim if options.action is :apply(_, _) {
     runner.score_and_calibrate never called and runner.remap never called and start_run never called
@@ -154,8 +159,10 @@ fn perform(options: Options) -> Bool {
     }
     :compare(path) => runner.compare(run_folder.open(path.path()))
     :apply(path, file) => {
+      received = runner.read_new_scores(file.path())
+
       // The folder is unlocked before the printing, which may wait for a slow reader.
-      output = runner.apply(run_folder.open(path.path()), file.path())
+      output = runner.apply(run_folder.open(path.path()), file.text(), received)
       Console.print(output.trim_end())
       true
     }

@@ -5,7 +5,7 @@ import system
 import ./comparison
 import ./folds { Fold }
 import ./maps { MapName }
-import ./new_scores { NewScore }
+import ./new_scores { InvalidNewScores, NewScore }
 import ./predictions
 import ./records { Batch }
 import ./reliability
@@ -70,16 +70,23 @@ pub fn compare(folder: RunFolder) -> Bool {
   found.counted == folder.dataset.records.size
 }
 
-// Returns CSV with a probability for each score in the file.
-pub fn apply(folder: RunFolder, file: Path) -> Text {
+// What came of reading a file of new scores. Its faults are kept, to be told after the folder's.
+pub type Received = rows(List<NewScore>) | unreadable(io.Error) | invalid(InvalidNewScores)
+
+pub fn read_new_scores(file: Path) -> Received {
+  text = io.read_text(file) catch problem { return :unreadable(problem) }
+  :rows(new_scores.parse(text) catch problem { return :invalid(problem) })
+}
+
+// Returns CSV with a probability for each score that was received from the file.
+pub fn apply(folder: RunFolder, file_name: Str, received: Received) -> Text {
   // The calculation is given the run's records, saved scores and map, and the file's rows.
   claim before predictions.compute(all, scored, map, given) {
     all == folder.dataset.records
       and map == folder.run.map
       and last read_all_scores returned saved
       and identical(scored, saved)
-      and last read_new_scores(path) returned rows
-      and path == file
+      and received is :rows(rows)
       and identical(given, rows)
   }
 
@@ -102,13 +109,18 @@ pub fn apply(folder: RunFolder, file: Path) -> Text {
     fail Unusable { name: "the run isn't finished", reason }
   }
 
-  given = read_new_scores(file)
+  given = match received {
+    :rows(rows) => rows
+    :unreadable(problem) => fail problem
+    :invalid(problem) => fail Unusable { name: file_name, reason: "{problem}" }
+  }
+
   check_usable(folder.run.map, folder, scored)
   check_new_scores(folder.run.map, given)
 
   found = predictions.compute(folder.dataset.records, scored, folder.run.map, given) catch problem {
     fail Unusable {
-      name: file.text(),
+      name: file_name,
       reason: "the id {problem.id} is one of the run's records, and no other fold has any to fit on",
     }
   }
@@ -124,11 +136,6 @@ pub fn apply(folder: RunFolder, file: Path) -> Text {
 
   for fold in found.flat_folds { warn_of_flat_map(fold) }
   found.to_csv(given)
-}
-
-fn read_new_scores(file: Path) -> List<NewScore> {
-  text = io.read_text(file)
-  new_scores.parse(text) catch problem { fail Unusable { name: file.text(), reason: "{problem}" } }
 }
 
 // Returns false if any fold keeps scores that its attempt didn't reproduce.
