@@ -1424,3 +1424,23 @@ test "a crash or a disk failure while a file is being closed loses nothing" with
     expect_complete_results()
   })
 }
+
+fn held_warning(held: Int, total: Int) -> Text {
+  "crossfit: {held} of {total} scores are held at 0.000001 or 0.999999, so logit can't tell them"
+    + " apart (try `crossfit remap` with isotonic)\n"
+}
+
+test "logit doesn't blame tiny scores that rise with their labels" with scenarios {
+  with_tool(() => {
+    write_file(
+      "in.csv",
+      "id,x,label\na,1e-11,0\nb,2e-11,0\nc,3e-11,0\nd,4e-11,0\ne,5e-11,0\n"
+        + "f,6e-11,1\ng,7e-11,1\nh,8e-11,1\ni,9e-11,1\nj,10e-11,1\n",
+    )
+    expect run_command("{in_halves} --map logit -- model") == CommandResult {
+      ..all_ten,
+      stderr: held_warning(10, 10)
+        + "crossfit: fold 1 has a flat map\ncrossfit: fold 2 has a flat map\n",
+    }
+  })
+}
