@@ -1425,6 +1425,9 @@ test "a crash or a disk failure while a file is being closed loses nothing" with
   })
 }
 
+// A logit run of `input`, whose scores are all 0 or 1.
+const all_held = CommandResult { ..complete, stderr: held_warning(5, 5) }
+
 fn held_warning(held: Int, total: Int) -> Text {
   "crossfit: {held} of {total} scores are held at 0.000001 or 0.999999, so logit can't tell them"
     + " apart (try `crossfit remap` with isotonic)\n"
@@ -1442,5 +1445,96 @@ test "logit doesn't blame tiny scores that rise with their labels" with scenario
       stderr: held_warning(10, 10)
         + "crossfit: fold 1 has a flat map\ncrossfit: fold 2 has a flat map\n",
     }
+  })
+}
+
+test "a run and apply say how many scores logit holds, and give the same probabilities"
+    with scenarios {
+  with_tool(() => {
+    write_file(
+      "in.csv",
+      "id,x,label\na,0,0\nb,1e-12,0\nc,2e-11,0\nd,3e-10,1\ne,4e-9,0\n"
+        + "f,5e-8,1\ng,0.000001,0\nh,0.4,1\ni,0.999999,1\nj,0.9999999,1\n",
+    )
+    expect run_command("{in_halves} --map logit -- model")
+      == CommandResult { ..all_ten, stderr: held_warning(7, 10) }
+
+    write_file("new.csv", "id,score\nn1,1e-9\nn2,0.5\nn3,1\n")
+    expect run_command("apply out new.csv") == CommandResult {
+      ..applied("n1,0.359756\nn2,0.691541\nn3,0.899447\n"),
+      stderr: held_warning(7, 10),
+    }
+  })
+}
+
+// Scores on both sides of logit's limits, with the floats that are next to them.
+table Edge | score: Str             | is_held: Bool {
+  zero     | "0"                    | true
+  under    | "9.999999999999997e-7" | true
+  lowest   | "0.000001"             | false
+  middle   | "0.5"                  | false
+  highest  | "0.999999"             | false
+  over     | "0.9999990000000001"   | true
+  one      | "1"                    | true
+}
+
+// Checks the warnings of a command that calibrated with these saved scores.
+fn expect_warnings(result: CommandResult, map: MapName, saved: [Edge]) {
+  held = saved.count(edge => edge.is_held)
+  is_mostly_held = map == :logit and held > saved.size - held
+  lines = result.stderr.lines()
+  expect lines.filter(line => line.contains("held")).map(line => "{line}\n")
+    == if is_mostly_held { [held_warning(held, saved.size)] } else { [] }
+  for line in lines.filter(line => line.contains("flat")) {
+    expect line.contains("don't rise") == not is_mostly_held
+  }
+}
+
+test "every command warns once, and blames no score, just if logit holds over half of those saved" (
+  drawn: [(Edge, Bool); 5],
+) with scenarios {
+  with_tool(() => {
+    var text = "id,x,label\n"
+    for at, id in ["a", "b", "c", "d", "g"] {
+      text.add("{id},{drawn[at].0.score},{if drawn[at].1 { 1 } else { 0 }}\n")
+    }
+
+    write_file("in.csv", text)
+    write_file("new.csv", "id,score\nnew,0\na,0.5\nb,1\n")
+    saved = drawn.map(record => record.0)
+
+    // At first g's fold is missing, so only four scores are saved.
+    write_file("broken", "2")
+    expect_warnings(run_command(start_in("out", :logit)), :logit, saved[..4])
+    remove_file("broken")
+    expect_warnings(run_command("rerun out"), :logit, saved)
+    for map in MapName.all {
+      for command in ["remap out {map}", "apply out new.csv"] {
+        result = run_command(command)
+        expect result.exit_code == 0
+        expect_warnings(result, map, saved)
+      }
+    }
+
+    expect run_command("compare out").stderr == ""
+  })
+}
+
+test "a refusal doesn't warn of held scores" with scenarios {
+  with_tool(() => {
+    expect run_command(start_in("out", :logit)) == all_held
+    write_file("new.csv", "id,score\nn1,0.5\nn2,2\n")
+    expect run_command("apply out new.csv") == logit_refusal("n2")
+
+    write_file("out/fold-2.csv", "id,score\ng,1.5\n")
+    expect run_command(each("rerun out", "remap out logit", "apply out new.csv"))
+      == logit_refusal("g")
+
+    write_file("in.csv", "id,x,label\nb,1,1\nd,0,0\n")  // Of two folds, both are in the first.
+    expect run_command("run in.csv lone --folds 2 --key {key} --map logit -- model").exit_code == 1
+    write_file("new.csv", "id,score\nd,0\n")
+    expect run_command("apply lone new.csv") == refusal(
+      "new.csv: the id d is one of the run's records, and no other fold has any to fit on"
+    )
   })
 }
