@@ -41,6 +41,7 @@ None.
 - `platt` is the best logistic curve on the scores, even if one far score leaves it nearly flat. There's no warning unless it's exactly flat.
 - Under `isotonic`, equal scores share one value. A score gets the value of the highest fitted score at or below it, or of the lowest if there's none. An exact half of a millionth is rounded up.
 - If the other folds' scores don't rise with their labels, a fold's map is flat. That gives a warning, and the exit code is still 0. An isotonic map is flat if all its rounded values are equal.
+- The warning that `logit` holds most scores counts just the saved ones, of all the folds that have any, and not those given to `apply`. A score that's exactly at a limit isn't held, and exactly half isn't enough. `compare` never gives it.
 - `logit` can't be used while any saved score is below 0 or above 1. `run` and `rerun` then keep all the scores, leave no results, print nothing on standard output, and exit with 2. The message names the first such record, in the records' order.
 - A `logit` rerun scores its folds even while a saved score is out of range, and refuses afterwards if one still is. So no scoring is lost, and a `remap` can use all of it.
 - Given an unknown name, a damaged folder or a `logit` that can't be used, `remap` exits with 2, and changes nothing.

@@ -46,6 +46,8 @@ It exits with 0 if every record is calibrated, with 1 if some aren't or a rerun 
 
 Under `platt`, a few scores that are far beyond the rest can leave the curve nearly flat, with no warning. So take the logarithm of odds, and don't use a huge number to stand for "unknown".
 
+`logit` can't tell scores below 0.000001 apart, or those above 0.999999, so such scores can give a flat map however well they rank the records. If more than half of the saved scores are beyond those limits, `run`, `rerun`, `remap` and `apply` warn once, as in "7 of 10 scores are held", and suggest `isotonic`.
+
 `crossfit compare FOLDER` runs no command and changes no file. It prints CSV with the header `map,records,log_loss,brier`, and the rows `raw`, `platt`, `logit` and `isotonic`, whichever map is saved. Lower figures are better. It exits with 0 if every record is counted, with 1 if not, and with 2 for a damaged folder.
 
 `crossfit remap FOLDER NAME` saves that map, and rewrites both results from the saved scores. It never runs the scoring command, so missing folds stay missing. It prints, warns and exits as `run` does.

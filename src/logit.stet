@@ -1,8 +1,8 @@
 // Reads scores as probabilities, so that a curve can be fitted on their log-odds.
 must only panic explicitly
 
-const lowest = 0.000001
-const highest = 0.999999
+pub const lowest = 0.000001
+pub const highest = 0.999999
 
 // How far, as a share of its size, rounding can move a score that's worked out from its log-odds.
 // The real error is under 1e-14.
@@ -14,6 +14,9 @@ const halvings = 12
 pub fn log_odds(score: F64) -> F64 { plain_log_odds(held(score)) }
 
 fn held(score: F64) -> F64 { score.clamp(lowest, highest) }
+
+// Whether the score is beyond a limit, and so counts as that limit.
+pub fn is_held(score: F64) -> Bool { score < lowest or score > highest }
 
 fn plain_log_odds(score: F64) -> F64 { (score / (1.0 - score)).ln() }
 

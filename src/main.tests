@@ -112,7 +112,7 @@ test "a flat map is reported" with scenarios {
     result = run_command(start)
     expect (result.exit_code, result.stderr.count("has a flat map")) == (0, 3)
 
-    write_file("in.csv", input.replace(",1,1", ",0,1").replace(",0,0", ",1,0"))
+    write_file("in.csv", input.replace(",1,1", ",0.25,1").replace(",0,0", ",0.75,0"))
     expect run_command(start_in("falling", each(MapName.all))) == result
   })
 }
@@ -675,7 +675,7 @@ test "a logit run with scores out of range keeps them all, and leaves no results
 
 test "a logit rerun that finds a score out of range takes the earlier results away" with scenarios {
   with_tool(() => {
-    expect run_command(start_in("out", :logit)) == complete
+    expect run_command(start_in("out", :logit)) == all_held
 
     // The score either comes from the command, or was edited by hand.
     if each(true, false) {
@@ -691,7 +691,7 @@ test "a logit rerun that finds a score out of range takes the earlier results aw
 
     remove_file("out/fold-2.csv")
     write_file("drift", "")
-    expect run_command("rerun out") == complete
+    expect run_command("rerun out") == all_held
     expect_complete_results()
   })
 }

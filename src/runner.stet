@@ -4,6 +4,7 @@ import io
 import system
 import ./comparison
 import ./folds { Fold }
+import ./logit
 import ./maps { MapName }
 import ./new_scores { InvalidNewScores, NewScore }
 import ./predictions
@@ -125,16 +126,15 @@ pub fn apply(folder: RunFolder, file_name: Str, received: Received) -> Text {
     }
   }
 
-  if found.is_flat {
-    warn("the map is flat, since the saved scores don't rise with their labels")
-  }
+  is_mostly_held = warn_if_mostly_held(folder.run.map, scored)
+  if found.is_flat { warn_of_flat_map(none, is_mostly_held) }
 
   if found.known_ids > 0 {
     count = found.known_ids.with_noun("id", "ids")
     warn("the run already has {count} of this file, so each is calibrated without its own fold")
   }
 
-  for fold in found.flat_folds { warn_of_flat_map(fold) }
+  for fold in found.flat_folds { warn_of_flat_map(fold, is_mostly_held) }
   found.to_csv(given)
 }
 
@@ -253,7 +253,8 @@ fn write_results(folder: RunFolder) -> Bool {
   bins = reliability.tally(found.rows, found.outcomes, folder.run.bins)
   folder.save_results(found.to_csv(all), reliability.to_csv(bins))
 
-  for fold in found.flat_folds { warn_of_flat_map(fold) }
+  is_mostly_held = warn_if_mostly_held(folder.run.map, scored)
+  for fold in found.flat_folds { warn_of_flat_map(fold, is_mostly_held) }
 
   if scored.size == 1 {
     warn("only one fold has scores, so there's nothing to fit its map on")
@@ -336,8 +337,32 @@ fn read_all_scores(folder: RunFolder) -> Map<Fold, Scores> {
   scored
 }
 
-fn warn_of_flat_map(fold: Fold) {
-  warn("fold {fold} has a flat map, since the other folds' scores don't rise with their labels")
+// Returns true if the map is `logit`, and it holds more than half of the saved scores at its
+// limits.
+fn warn_if_mostly_held(map: MapName, scored: Map<Fold, Scores>) -> Bool {
+  if map != :logit { return false }
+  var held = 0, total = 0
+  for _, saved in scored {
+    held += saved.count((_, score) => logit.is_held(score))
+    total += saved.size
+  }
+
+  if held <= total / 2 { return false }
+  limits = "{logit.lowest.to_fixed(6)} or {logit.highest.to_fixed(6)}"
+  advice = "try `crossfit remap` with isotonic"
+  warn("{held} of {total} scores are held at {limits}, so logit can't tell them apart ({advice})")
+  true
+}
+
+// With no fold, it's the map of all the folds. Scores that are held may well rise with their
+// labels, so they aren't blamed.
+fn warn_of_flat_map(fold: Fold?, is_mostly_held: Bool) {
+  (fact, fitted_on) = match fold {
+    some(number) => ("fold {number} has a flat map", "the other folds' scores")
+    none => ("the map is flat", "the saved scores")
+  }
+
+  warn(if is_mostly_held { fact } else { "{fact}, since {fitted_on} don't rise with their labels" })
 }
 
 // A message may quote an id, so its control characters are escaped.
