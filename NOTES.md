@@ -69,7 +69,7 @@ None.
 - If any fold-N.csv is damaged or lacks its last line ending, `rerun`, `remap`, `compare` and `apply` are refused before they run or change anything.
 - `run` needs a folder that's new or empty, apart from hidden files and an identical records.csv. If records.csv is a symbolic link, wherever it leads, `run` says just that and exits with 2, before it reads the records. The records and the folder may be named through links.
 - A command keeps to the folder that it opened, logs included, also while it waits its turn. If that's renamed, or a link to it is moved, the command finishes there, though its messages still give the name that it was given. If it's removed, a command that has more to read or write there prints nothing on standard output, and exits with 2.
-- A symbolic link in place of one of the run's files isn't followed, so reading or writing that file fails. The exception is an older run's records.csv that leads to another file of the folder.
+- A symbolic link in place of one of the run's files isn't followed, so reading or writing that file fails. The exception is an older run's records.csv that leads to another file of the folder, without leaving it on the way.
 - If the records' mode doesn't let the group read them, the group gets no access to any file of the run, and the same goes for others. Only the mode counts, even for a pipe, and not the records' owner, group, ACL or folder. `rerun` and `remap` go by the folder's records.csv, and leave alone the files that they don't write.
 - Apart from that, a new file follows the umask, a new log has mode 600, and a file that's replaced keeps its mode. One that has to be closed loses any ACL. The folder itself always follows the umask.
 - Each attempt's log is a new file, so a copy of the folder that was made with hard links keeps its own logs.

@@ -35,6 +35,10 @@ Build it with `stet release -o out/crossfit`, and put out/ on your PATH. In this
 | run.json, records.csv | The key, the map, the other settings and the command, and a copy of the records |
 | fold-N.csv, fold-N.log | A fold's raw scores, and the standard error of its latest attempt |
 
+`run` needs a folder that's new or empty, though it may hold an identical records.csv that isn't a symbolic link. Commands on one folder take turns. Each keeps to the folder that it opened, even if that's renamed or a link to it is moved, and exits with 2 if it's removed before the work is saved.
+
+If the records' mode doesn't let the group read them, the run's files give the group no access, and the same goes for others. A shell's pipe is usually private, so records that come down one make a private run. What `rerun` and `remap` write follows the mode of the folder's records.csv.
+
 It exits with 0 if every record is calibrated, with 1 if some aren't or a rerun didn't reproduce a fold's saved scores, and with 2 for bad arguments, bad input, a `logit` that can't be used or a file error.
 
 ## Choosing a map
@@ -53,7 +57,7 @@ Under `platt`, a few scores that are far beyond the rest can leave the curve nea
 `crossfit remap FOLDER NAME` saves that map, and rewrites both results from the saved scores. It never runs the scoring command, so missing folds stay missing. It prints, warns and exits as `run` does.
 
 ## Calibrating new scores
-`crossfit apply FOLDER SCORES` reads CSV with the columns `id` and `score`, and ignores any others. It fits the run's map on the saved scores and labels of all the folds together, and prints CSV with the header `id,probability`, in the order of the file. It runs no command and changes no file. A flat map gives a warning, and the exit code is still 0.
+`crossfit apply FOLDER SCORES` reads CSV with the columns `id` and `score`, and ignores any others. It fits the run's map on the saved scores and labels of all the folds together, and prints CSV with the header `id,probability`, in the order of the file. It runs no command and changes no file. A flat map gives a warning, and the exit code is still 0. It holds no other command up while it waits for its scores, and uses the folder as it is once they've all arrived.
 
 That fit has seen the run's own records. So a row whose id is one of theirs gets the map of the other folds instead, as in calibrated.csv, and a warning counts such rows. Give new things new ids.
 
@@ -84,6 +88,11 @@ These hold under every map, for every calculation that finishes. They're about t
 - **The order of writes.** Both files of results are removed from the disk before any fold's scores or the saved map change. A new run saves nothing until it has taken the lock and found no run.json. What a crash then leaves on the disk is only tested.
 - **Options.** `run` and `rerun` both start their scoring with the run's command, and with their own `--jobs` and `--timeout`. That the scoring keeps to those limits is only tested.
 
+**The folder**
+- **One folder.** A command opens its folder once, and reads and changes the run's files only through that open folder, never by a path. Apart from reading its input, it uses a path only to see whether records.csv is a link, and where that leads. What a rename or a removal then does, and that hard links to another run's files are left alone, is only tested.
+- **Modes.** The rule that narrows a mode gives no access to the group, or to others, if they can't read the records, and changes nothing else. That each file ends up with that mode, and is never more open on the way, is only tested.
+- **Waiting for input.** `run` reads its records, and `apply` its scores, before any folder is locked.
+
 **Using a run**
 - **Switching maps** runs no program, and changes nothing until every fold's scores have been read and found to suit the new map. It saves that map with the run's other settings unchanged, and then works out the results as `run` does. That the bytes equal a fresh run's is only tested.
 - **Comparing** only locks the folder and reads files, and runs no program. Its figures are only tested.
@@ -102,5 +111,6 @@ Besides the parts that are named above:
 - The speed. A million records in 5 folds take 2 to 5 s and 270 MB with any map, and `compare` takes about 6 s. The time grows with records times folds. Applying such a run to a million scores takes 2 to 3 s and 360 MB, or up to 6 s if they're its own records.
 - That a rerun keeps the folds, scores just the ones asked for, and gives byte-identical results. Generated series of reruns, with failures, changed scores and deleted files, are compared with fresh runs.
 - That folds follow SipHash-2-4, and that the children run in parallel and see no labels.
+- That `run` refuses a records.csv that's a link, and the warning that `logit` holds most scores.
 - Reading and writing the files, and that a fold's log holds only its latest attempt.
 - That a run or a remap can be finished after a kill, a power cut or a disk failure, with no stale results meanwhile, that `run` refuses a folder with other files in it, that two commands on one folder take turns, and that `apply` doesn't hold the folder while it prints.

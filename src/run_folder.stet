@@ -132,7 +132,7 @@ pub fn open(path: Path) -> RunFolder {
 }
 
 // Returns the name of the run's copy of the records. In an older run, records.csv may be a link to
-// another file of the folder.
+// another file of the folder. Only that name comes from `path`, and never what's read.
 fn find_records(folder: io.Folder, path: Path) -> Text {
   if folder.stat(records_name)?.kind != :link { return records_name }
   file_details.resolve_inside_text(path, records_name, :follow) catch _ {
