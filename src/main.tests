@@ -1226,14 +1226,16 @@ test "a command that's scoring keeps to the folder that it opened" with scenario
 
 test "whenever a folder's name is taken, a command uses just one of the two folders"
     with scenarios {
+  set_time_limit(120s)
   with_tool(() => {
     (command, handover) = (each(every_command), each(Handover.all))
     (own, other) = make_two_folders(command, handover)
-    operation = each(1..=250)
+    last = if command.contains("--jobs") { 250 } else { 100 }  // Scoring takes more operations.
+    operation = each(1..=last)
     (result, handed_over) =
       sim.pause_at_file_operation(operation, 1m, () => run_command(command), _ => handover.happen())
 
-    if operation == 250 { expect handed_over is none }  // So no operation was left out.
+    if operation == last { expect handed_over is none }  // So no operation was left out.
     if handed_over is none { handover.happen() }
     outcome = (result.exit_code, result.stdout)
     others = contents(handover.other_after)
