@@ -8,42 +8,15 @@ import server/scenarios {
   CommandResult, check_concurrent, main_host, read_file, remove_file, run_command, start_command,
   wait, write_file,
 }
-
-// With this key, a and d are in fold 1, g is in fold 2, and b and c are in fold 3.
-const key = "00000000000000000000000000000000"
-const start = "run in.csv out --folds 3 --bins 2 --key {key} -- model"
-const input = "id,x,label\na,1,1\nb,1,1\nc,0,0\nd,0,0\ng,1,1\n"
-
-// There are only two distinct scores, so each map passes through Platt's targets. Those are
-// (n + 1) / (n + 2) for n positives in the other folds, and 1 / (n + 2) for n negatives.
-const calibrated = """
-  id,fold,label,score,probability,status
-  a,1,1,1,0.750000,calibrated
-  b,3,1,1,0.750000,calibrated
-  c,3,0,0,0.333333,calibrated
-  d,1,0,0,0.333333,calibrated
-  g,2,1,1,0.750000,calibrated
-
-  """
-
-const calibrated_without_fold_2 = """
-  id,fold,label,score,probability,status
-  a,1,1,1,0.666667,calibrated
-  b,3,1,1,0.666667,calibrated
-  c,3,0,0,0.333333,calibrated
-  d,1,0,0,0.333333,calibrated
-  g,2,1,,,missing
-
-  """
-
-const reliability_table = """
-  from,to,records,positives,mean_probability,observed_rate
-  0.000000,0.500000,2,0,0.333333,0.000000
-  0.500000,1.000000,3,3,0.750000,1.000000
-
-  """
-
-const complete = CommandResult { stdout: "calibrated 5 of 5 records\n" }
+import ./scenes/fixtures {
+  all_ten, calibrated, calibrated_without_fold_2, complete, input, key, reliability_table,
+  ten_records, twelve_records, two_out_of_range,
+}
+import ./scenes/helpers {
+  applied, calibrated_rows, contents, expect_complete_results, files_in, fill, in_halves, link,
+  logit_refusal, names_in, on_disk, refusal, results_in, run_ten_records, start, start_in,
+  write_old_folder,
+}
 
 // A scoring command whose score is the column x. If the file "broken" names its fold, it prints
 // every score and then fails. The records that the file "drift" names score half a point more.
@@ -64,10 +37,6 @@ fn model(_name: Str) -> u8 {
 
 fn with_tool(scene: fn()) {
   scenarios.run(main, autostart: false, files: [("in.csv", input)], other_programs: model, scene)
-}
-
-fn refusal(message: Str) -> CommandResult {
-  CommandResult { exit_code: 2, stderr: "crossfit: {message}\n" }
 }
 
 test "a run writes probabilities and a reliability table" with scenarios {
@@ -139,19 +108,6 @@ test "a run may start beside hidden files, and its own records" with scenarios {
   })
 }
 
-// Calls `f` on the simulated machine, as another program there would.
-fn on_disk<T>(f: fn() -> T fails io.Error) -> T {
-  main_host().run_function(() => f() catch e { panic("{e}") })
-}
-
-// Makes `at` a symbolic link, in place of any that's there.
-fn link(target: Path, at: Path) {
-  on_disk(() => io.remove(at))
-  on_disk(() => file_details.make_symlink(target, at))
-}
-
-fn names_in(folder: Path) -> List<Text> { on_disk(() => io.list_names(folder)) }
-
 const link_refusal = "out/records.csv: it's a symbolic link, which isn't followed"
 
 test "a run refuses a records.csv that's a link, wherever it leads and whatever is beside it"
@@ -222,11 +178,6 @@ test "bad input is refused before anything is written" with scenarios {
     expect run_command("run in.csv out").exit_code == 2
     expect read_file("out/records.csv") is none
   })
-}
-
-fn expect_complete_results() {
-  expect read_file("out/calibrated.csv") == calibrated
-  expect read_file("out/reliability.csv") == reliability_table
 }
 
 test "a rerun scores only the missing folds, and gives a clean run's results" with scenarios {
@@ -483,12 +434,6 @@ test "a folder that an earlier version wrote can be finished" with scenarios {
   })
 }
 
-// Returns the cells of calibrated.csv, without its header.
-fn calibrated_rows(folder: Str) -> List<List<Text>> {
-  text = read_file("{folder}/calibrated.csv") else panic("the run wrote results")
-  text.lines()[1..].map(line => line.split(',').map(cell => "{cell}"))
-}
-
 // Starts a run on records that are numbered from 0, each with this score and label.
 fn run_on(folder: Str, drawn: [(i8, Bool)]) -> List<List<Text>> {
   var text = "id,x,label\n"
@@ -523,7 +468,9 @@ test "a record's line in the results doesn't depend on the rest of its fold" (
 
 // Each array has an item for each of the three folds.
 data Rerun { named: [Bool; 3], broken: [Bool; 3], drifting: [Bool; 3], deleted: [Bool; 3] }
+
 type Reruns = List<Rerun> where it.size <= 4
+
 type Saved = nothing | plain | drifted
 
 // Lists the words of the folds that are chosen.
@@ -576,34 +523,7 @@ test "after any reruns, the results are those of one run that got the same score
   })
 }
 
-fn start_in(folder: Str, map: MapName) -> Text {
-  "run in.csv {folder} --folds 3 --bins 2 --key {key} --map {map} -- model"
-}
-
-// Each map gives these records other probabilities.
-const ten_records = """
-  id,x,label
-  a,0,0
-  b,0.1,0
-  c,0.2,1
-  d,0.2,0
-  e,0.35,0
-  f,0.5,1
-  g,0.5,0
-  h,0.7,1
-  i,0.9,1
-  j,1,1
-
-  """
-
-const all_ten = CommandResult { stdout: "calibrated 10 of 10 records\n" }
-const in_halves = "run in.csv out --folds 2 --key 000102030405060708090a0b0c0d0e0f"
-
 fn column_of(folder: Str, at: Int) -> Text { calibrated_rows(folder).map(row => row[at]).join(" ") }
-
-fn results_in(folder: Str) -> (Text?, Text?) {
-  (read_file("{folder}/calibrated.csv"), read_file("{folder}/reliability.csv"))
-}
 
 test "an isotonic run writes its probabilities beside the raw scores" with scenarios {
   with_tool(() => {
@@ -652,14 +572,13 @@ test "a rerun uses the run's map" with scenarios {
   })
 }
 
-fn logit_refusal(id: Str) -> CommandResult {
-  refusal(
-    "logit: the score for the id {id} isn't between 0 and 1 (`crossfit remap` changes the map)"
-  )
+fn held_warning(held: Int, total: Int) -> Text {
+  "crossfit: {held} of {total} scores are held at 0.000001 or 0.999999, so logit can't tell them"
+    + " apart (try `crossfit remap` with isotonic)\n"
 }
 
-const two_out_of_range =
-  "id,x,label\na,0.2,0\nb,0.4,1\nr125,1.25,1\nd,0.1,0\nr050,-0.5,0\nf,0.8,1\n"
+// A logit run of `input`, whose scores are all 0 or 1.
+const all_held = CommandResult { ..complete, stderr: held_warning(5, 5) }
 
 test "a logit run with scores out of range keeps them all, and leaves no results" with scenarios {
   with_tool(() => {
@@ -709,12 +628,6 @@ test "a logit rerun scores the missing folds, even while another's score is out 
   })
 }
 
-// All that a folder holds, apart from logs.
-fn files_in(folder: Str) -> List<Text?> {
-  names = ["records", "fold-1", "fold-2", "fold-3", "calibrated", "reliability"]
-  names.map(name => read_file("{folder}/{name}.csv")) + [read_file("{folder}/run.json")]
-}
-
 test "remap scores nothing, and otherwise does just what a fresh run with that map does"
     with scenarios {
   with_tool(() => {
@@ -740,21 +653,6 @@ test "remap warns of a flat map" with scenarios {
     result = run_command("remap out {each(MapName.all)}")
     expect (result.exit_code, result.stderr.count("has a flat map")) == (0, 3)
   })
-}
-
-const twelve_records =
-  "id,x,label\nann,-2.5,0\nbob,0.5,1\ncy,-1,0\ndiego,1.5,1\ned,0.25,0\nflo,3,1\ngus,-0.5,1\n"
-    + "hal,0.75,0\nivy,2,1\njo,-3,0\nkit,1,1\nlu,-1.5,0\n"
-
-// Writes a folder from before there were maps. Fold 2 is missing, and most scores are out of range.
-fn write_old_folder() {
-  write_file("old/fold-1.csv", "id,score\ndiego,1.5\ned,0.25\nflo,3\njo,-3\nlu,-1.5\n")
-  write_file("old/fold-3.csv", "id,score\nbob,0.5\nivy,2\n")
-  write_file("old/records.csv", twelve_records)
-  write_file(
-    "old/run.json",
-    `{"key": "000102030405060708090a0b0c0d0e0f", "folds": 3, "bins": 10, "command": ["sed", "1s/x/score/"], "records_sha256": "9d32540994e7309b464c8cab8cf398feadf488c1fd2a6610661c968b78b45a8e"}`,
-  )
 }
 
 test "an older folder can be remapped, but not to an unknown map or one that can't be used"
@@ -906,9 +804,6 @@ test "remap and compare wait for a run that's still scoring" with scenarios {
   })
 }
 
-// What `apply` prints for these rows, with no warning.
-fn applied(rows: Str) -> CommandResult { CommandResult { stdout: "id,probability\n{rows}" } }
-
 test "apply prints a probability for each row, and runs and changes nothing" with scenarios {
   with_tool(() => {
     write_file("in.csv", twelve_records)
@@ -928,11 +823,6 @@ test "apply prints a probability for each row, and runs and changes nothing" wit
     expect files_in("out") == before
     expect Exec.calls.size == 3
   })
-}
-
-fn run_ten_records(map: MapName) {
-  write_file("in.csv", ten_records)
-  expect run_command("{in_halves} --map {map} -- model") == all_ten
 }
 
 test "apply uses the staircase of an isotonic run" with scenarios {
@@ -1122,16 +1012,6 @@ test "a failing run doesn't delete the scores of a newer run that took its folde
     expect files_in("out") == second
     expect (first.exit_code(), first.stdout()) == (2, "")
   })
-}
-
-// The name and the text of each file in a folder, logs included.
-fn contents(folder: Str) -> List<(Text, Text)> {
-  names_in("./{folder}").map(name => (name, on_disk(() => io.read_text("./{folder}/{name}"))))
-}
-
-fn fill(folder: Str, files: [(Text, Text)]) {
-  on_disk(() => io.make_folders("./{folder}"))
-  for (name, text) in files { write_file("{folder}/{name}", text) }
 }
 
 // The ways in which the name "out" can pass from a command's own folder to another run's.
@@ -1425,14 +1305,6 @@ test "a crash or a disk failure while a file is being closed loses nothing" with
     expect run_command("rerun out") == complete
     expect_complete_results()
   })
-}
-
-// A logit run of `input`, whose scores are all 0 or 1.
-const all_held = CommandResult { ..complete, stderr: held_warning(5, 5) }
-
-fn held_warning(held: Int, total: Int) -> Text {
-  "crossfit: {held} of {total} scores are held at 0.000001 or 0.999999, so logit can't tell them"
-    + " apart (try `crossfit remap` with isotonic)\n"
 }
 
 test "logit doesn't blame tiny scores that rise with their labels" with scenarios {
