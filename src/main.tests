@@ -9,13 +9,12 @@ import server/scenarios {
   wait, write_file,
 }
 import ./scenes/fixtures {
-  all_ten, calibrated, calibrated_without_fold_2, complete, input, key, reliability_table,
-  ten_records, twelve_records, two_out_of_range,
+  all_ten, calibrated, calibrated_without_fold_2, complete, counting_key, default_split, halves,
+  input, reliability_table, ten_records, twelve_records, two_out_of_range, zero_key,
 }
 import ./scenes/helpers {
-  applied, calibrated_rows, contents, expect_complete_results, files_in, fill, in_halves, link,
-  logit_refusal, names_in, on_disk, refusal, results_in, run_ten_records, start, start_in,
-  write_old_folder,
+  applied, calibrated_rows, contents, expect_complete_results, files_in, fill, link, logit_refusal,
+  names_in, new_run, on_disk, refusal, results_in, write_old_folder,
 }
 
 // A scoring command whose score is the column x. If the file "broken" names its fold, it prints
@@ -41,7 +40,7 @@ fn with_tool(scene: fn()) {
 
 test "a run writes probabilities and a reliability table" with scenarios {
   with_tool(() => {
-    expect run_command(start) == complete
+    expect run_command(new_run()) == complete
     expect_complete_results()
   })
 }
@@ -50,7 +49,7 @@ test "a failed fold's records are missing, and the others are calibrated without
     with scenarios {
   with_tool(() => {
     write_file("broken", "2")
-    expect run_command(start) == CommandResult {
+    expect run_command(new_run()) == CommandResult {
       exit_code: 1,
       stdout: "calibrated 4 of 5 records\n",
       stderr: """
@@ -68,7 +67,7 @@ test "nothing is calibrated unless two folds have scores" with scenarios {
   with_tool(() => {
     broken = each("1 3", "1 2 3")
     write_file("broken", broken)
-    result = run_command(start)
+    result = run_command(new_run())
     expect (result.exit_code, result.stdout) == (1, "calibrated 0 of 5 records\n")
     expect read_file("out/calibrated.csv")?.contains(",calibrated") == false
     expect result.stderr.contains("only one fold has scores") == (broken == "1 3")
@@ -78,23 +77,24 @@ test "nothing is calibrated unless two folds have scores" with scenarios {
 test "a flat map is reported" with scenarios {
   with_tool(() => {
     write_file("in.csv", input.replace(",0,0", ",2,0"))
-    result = run_command(start)
+    result = run_command(new_run())
     expect (result.exit_code, result.stderr.count("has a flat map")) == (0, 3)
 
     write_file("in.csv", input.replace(",1,1", ",0.25,1").replace(",0,0", ",0.75,0"))
-    expect run_command(start_in("falling", each(MapName.all))) == result
+    expect run_command(new_run(folder: "falling", map: each(MapName.all))) == result
   })
 }
 
 test "a run never overwrites another run, or other files" with scenarios {
   with_tool(() => {
-    expect run_command(start) == complete
-    expect run_command("run in.csv out -- model") == refusal("out: it already holds a run")
+    expect run_command(new_run()) == complete
+    expect run_command(new_run(split: default_split)) == refusal("out: it already holds a run")
     expect read_file("out/calibrated.csv") == calibrated
 
     name = each("records.csv", "calibrated.csv", "fold-1.csv", "fold-1.log", "notes.txt")
     write_file("mine/{name}", "my own")
-    expect run_command("run in.csv mine -- model") == refusal("mine: it isn't empty")
+    expect run_command(new_run(folder: "mine", split: default_split))
+      == refusal("mine: it isn't empty")
     expect read_file("mine/{name}") == "my own"
   })
 }
@@ -103,7 +103,7 @@ test "a run may start beside hidden files, and its own records" with scenarios {
   with_tool(() => {
     write_file("out/.gitignore", "*")
     write_file("out/records.csv", input)
-    expect run_command(start) == complete
+    expect run_command(new_run()) == complete
     expect read_file("out/.gitignore") == "*"
   })
 }
@@ -122,7 +122,7 @@ test "a run refuses a records.csv that's a link, wherever it leads and whatever 
 
     before = names_in("out")
     records = each("in.csv", "out/records.csv")
-    expect run_command(start.replace("in.csv", records)) == refusal(link_refusal)
+    expect run_command(new_run(records)) == refusal(link_refusal)
     expect names_in("out") == before and Exec.calls.is_empty()
     expect read_file("in.csv") == input and read_file("other.csv") == "my own"
   })
@@ -135,7 +135,7 @@ test "every command can use a run whose records and folder were named through li
     write_file("new.csv", "id,score\nnew,1\n")
     link("in.csv", at: "source")
     link("out", at: "latest")
-    expect run_command(start.replace("in.csv out", "source latest")) == complete
+    expect run_command(new_run(records: "source", folder: "latest")) == complete
 
     folder = each("out", "latest")
     expect run_command("rerun {folder} 2") == complete
@@ -149,14 +149,15 @@ test "every command can use a run whose records and folder were named through li
 test "by default there are 5 folds and 10 bins, and 32 folds run at once" with scenarios {
   with_tool(() => {
     write_file("in.csv", "id,x,label\n" + List.filled_by(300, n => "{n},0,{n % 2}\n").join(""))
-    expect run_command("run in.csv out --key {key} -- model").exit_code == 0
+    expect run_command(new_run(split: "--key {zero_key}")).exit_code == 0
     expect Exec.calls.size == 5
     expect read_file("out/reliability.csv")?.lines().size == 11
 
     (count, rounds) = each((32, 1), (33, 2))
     write_file("slow", List.filled_by(count, n => "{n + 1}").join(" "))
     begun = Clock.monotonic()
-    expect run_command("run in.csv many --folds {count} --key {key} -- model").exit_code == 0
+    expect run_command(new_run(folder: "many", split: "--folds {count} --key {zero_key}")).exit_code
+      == 0
 
     // Saving this many folds takes the simulated disk a second as well.
     expect (Clock.monotonic() - begun).seconds() / 10 == rounds
@@ -166,13 +167,14 @@ test "by default there are 5 folds and 10 bins, and 32 folds run at once" with s
 test "bad input is refused before anything is written" with scenarios {
   with_tool(() => {
     write_file("bad.csv", "id,label\na,2\n")
-    expect run_command("run bad.csv out -- model")
+    expect run_command(new_run(records: "bad.csv", split: default_split))
       == refusal("bad.csv: line 2: the label has to be 0 or 1")
-    expect run_command("run absent out -- model") == refusal("absent: no such file or folder")
+    expect run_command(new_run(records: "absent", split: default_split))
+      == refusal("absent: no such file or folder")
     for options in [
       "--folds 1", "--folds 6", "--bins 0", "--jobs 0", "--key 00", "--timeout x", "--map raw",
     ] {
-      expect run_command("run in.csv out {options} -- model").exit_code == 2
+      expect run_command(new_run(split: default_split, options: options)).exit_code == 2
     }
 
     expect run_command("run in.csv out").exit_code == 2
@@ -184,7 +186,7 @@ test "a rerun scores only the missing folds, and gives a clean run's results" wi
   with_tool(() => {
     broken = each("", "1", "2", "3", "12", "23", "123")
     write_file("broken", broken)
-    _ = run_command(start)
+    _ = run_command(new_run())
     remove_file("broken")
     remove_file("in.csv")
 
@@ -197,7 +199,7 @@ test "a rerun scores only the missing folds, and gives a clean run's results" wi
 test "one fold can be rerun on its own" with scenarios {
   with_tool(() => {
     write_file("broken", "2 3")
-    _ = run_command(start)
+    _ = run_command(new_run())
     remove_file("broken")
 
     expect run_command("rerun out 3").exit_code == 1
@@ -211,20 +213,20 @@ test "one fold can be rerun on its own" with scenarios {
 test "a random key is saved, so a rerun keeps the folds" with scenarios {
   with_tool(() => {
     write_file("in.csv", "id,x,label\n" + List.filled_by(60, n => "{n},{n},{n / 30}\n").join(""))
-    expect run_command("run in.csv out -- model").exit_code == 0
+    expect run_command(new_run(split: default_split)).exit_code == 0
     first = read_file("out/calibrated.csv")
     remove_file("out/fold-1.csv")
     expect run_command("rerun out 1 2").exit_code == 0
     expect read_file("out/calibrated.csv") == first
 
-    expect run_command("run in.csv other -- model").exit_code == 0
+    expect run_command(new_run(folder: "other", split: default_split)).exit_code == 0
     expect read_file("other/calibrated.csv") != first
   })
 }
 
 test "a rerun that gives other scores changes nothing, and says so" with scenarios {
   with_tool(() => {
-    expect run_command(start) == complete
+    expect run_command(new_run()) == complete
 
     // One changed score is enough, wherever it is in its fold, and whichever fold ends last.
     (id, fold) = each(("a", 1), ("d", 1), ("g", 2), ("b", 3), ("c", 3))
@@ -243,7 +245,7 @@ test "a rerun that gives other scores changes nothing, and says so" with scenari
 
 test "a fold that fails when it's rerun becomes missing" with scenarios {
   with_tool(() => {
-    expect run_command(start) == complete
+    expect run_command(new_run()) == complete
     write_file("broken", "2")
     expect run_command("rerun out 2").exit_code == 1
     expect read_file("out/calibrated.csv") == calibrated_without_fold_2
@@ -254,9 +256,9 @@ test "a fold that fails when it's rerun becomes missing" with scenarios {
 // rerun. A rerun's folder is prepared first, by a run with other options, which mustn't carry over.
 fn each_way_to_score(options: Str) -> Text {
   way = each("run", "rerun out", "rerun out 1 2 3")
-  if way == "run" { return start.replace("-- model", "{options} -- model") }
+  if way == "run" { return new_run(options: options) }
   write_file("broken", "1 2 3")
-  expect run_command(start.replace("-- model", "--jobs 1 --timeout 2s -- model")).exit_code == 1
+  expect run_command(new_run(options: "--jobs 1 --timeout 2s")).exit_code == 1
   remove_file("broken")
   "{way} {options}".trim()
 }
@@ -295,7 +297,7 @@ test "a fold's time starts when it does, and not while it waits for its turn" wi
 test "a rerun refuses a fold that doesn't exist, and a damaged folder" with scenarios {
   with_tool(() => {
     expect run_command("rerun out").exit_code == 2
-    expect run_command(start) == complete
+    expect run_command(new_run()) == complete
     expect run_command("rerun out 4") == refusal("out: the run has no fold 4")
     expect run_command("rerun out 0").exit_code == 2
 
@@ -317,7 +319,7 @@ test "a rerun refuses a fold that doesn't exist, and a damaged folder" with scen
 test "saved scores that were cut short in their last number are refused" with scenarios {
   with_tool(() => {
     write_file("drift", "g")
-    expect run_command(start) == complete
+    expect run_command(new_run()) == complete
     expect read_file("out/fold-2.csv") == "id,score\ng,1.5\n"
     write_file("out/fold-2.csv", "id,score\ng,1")
     expect run_command("rerun out")
@@ -328,7 +330,7 @@ test "saved scores that were cut short in their last number are refused" with sc
 test "no file that a rerun reads can change the results by being cut short" with scenarios {
   with_tool(() => {
     write_file("drift", "d g")
-    expect run_command(start) == complete
+    expect run_command(new_run()) == complete
     before = read_file("out/calibrated.csv")
     path = "out/{each("fold-1.csv", "fold-2.csv", "records.csv", "run.json")}"
     whole = read_file(path) else panic("the run saved it")
@@ -346,7 +348,7 @@ test "no file that a rerun reads can change the results by being cut short" with
 test "a rerun of named folds refuses damaged scores before it runs or changes anything"
     with scenarios {
   with_tool(() => {
-    expect run_command(start) == complete
+    expect run_command(new_run()) == complete
     write_file("out/fold-2.csv", "id,score\n")
     remove_file("out/fold-1.csv")
     expect run_command("rerun out {each("1", "2", "1 2 3")}") == refusal(
@@ -371,8 +373,8 @@ fn expect_no_stale_results() {
 
 test "after a crash or a disk failure, a run can be finished" with scenarios {
   with_tool(() => {
-    _ = simulate(() => run_command(start))
-    expect run_command(if read_file("out/run.json") is none { start } else { "rerun out" })
+    _ = simulate(() => run_command(new_run()))
+    expect run_command(if read_file("out/run.json") is none { new_run() } else { "rerun out" })
       == complete
     expect_complete_results()
   })
@@ -383,7 +385,7 @@ test "a crash or a disk failure in a rerun leaves no stale results" with scenari
     // Fold 2 either gains its scores or loses them.
     (at_first, later) = each(("2", ""), ("", "2"))
     write_file("broken", at_first)
-    _ = run_command(start)
+    _ = run_command(new_run())
     write_file("broken", later)
     _ = simulate(() => run_command("rerun out 2"))
     expect_no_stale_results()
@@ -397,20 +399,22 @@ test "a crash or a disk failure in a rerun leaves no stale results" with scenari
 test "two reruns at once act as if one ran after the other" with scenarios {
   with_tool(() => {
     write_file("broken", "1 2")
-    _ = run_command(start)
+    _ = run_command(new_run())
     remove_file("broken")
     check_concurrent("rerun out 1", "rerun out 2")
   })
 }
 
 test "of two runs that start in one folder at once, only one does" with scenarios {
-  with_tool(() => check_concurrent(start, start.replace("--bins 2", "--bins 3")))
+  with_tool(
+    () => check_concurrent(new_run(), new_run(split: "--folds 3 --bins 3 --key {zero_key}"))
+  )
 }
 
 test "a fold with no records isn't scored, and isn't missing" with scenarios {
   with_tool(() => {
     write_file("in.csv", input.replace("g,1,1\n", ""))
-    expect run_command(start) == CommandResult { stdout: "calibrated 4 of 4 records\n" }
+    expect run_command(new_run()) == CommandResult { stdout: "calibrated 4 of 4 records\n" }
     expect run_command(each("rerun out", "rerun out 2"))
       == CommandResult { stdout: "calibrated 4 of 4 records\n" }
     expect Exec.calls.size == 2
@@ -442,7 +446,7 @@ fn run_on(folder: Str, drawn: [(i8, Bool)]) -> List<List<Text>> {
   }
 
   write_file("in.csv", text)
-  expect run_command(start.replace(" out ", " {folder} ")).exit_code == 0
+  expect run_command(new_run(folder: folder)).exit_code == 0
   calibrated_rows(folder)
 }
 
@@ -486,7 +490,7 @@ fn set_model(is_broken: fn(Int) -> Bool, is_drifting: fn(Int) -> Bool) {
 test "after any reruns, the results are those of one run that got the same scores" (reruns: Reruns)
     with scenarios {
   with_tool(() => {
-    expect run_command(start) == complete
+    expect run_command(new_run()) == complete
     var saved = [Saved.plain; 3]
     for number, rerun in reruns {
       var children = Exec.calls.size, is_contradicted = false
@@ -515,7 +519,7 @@ test "after any reruns, the results are those of one run that got the same score
       expect Exec.calls.size == children
 
       set_model(at => saved[at] == :nothing, at => saved[at] == :drifted)
-      expect run_command(start.replace(" out ", " fresh{number} ")).stdout == result.stdout
+      expect run_command(new_run(folder: "fresh{number}")).stdout == result.stdout
       for name in ["calibrated", "reliability", "fold-1", "fold-2", "fold-3"] {
         expect read_file("out/{name}.csv") == read_file("fresh{number}/{name}.csv")
       }
@@ -528,7 +532,7 @@ fn column_of(folder: Str, at: Int) -> Text { calibrated_rows(folder).map(row => 
 test "an isotonic run writes its probabilities beside the raw scores" with scenarios {
   with_tool(() => {
     write_file("in.csv", ten_records)
-    expect run_command("{in_halves} --map isotonic -- model") == all_ten
+    expect run_command(new_run(split: halves, map: :isotonic)) == all_ten
     expect column_of("out", 3) == "0 0.1 0.2 0.2 0.35 0.5 0.5 0.7 0.9 1"
     expect column_of("out", 4)
       == "0.200000 0.250000 0.250000 0.250000 0.400000 0.400000 0.750000 0.400000 0.750000 0.750000"
@@ -538,7 +542,7 @@ test "an isotonic run writes its probabilities beside the raw scores" with scena
 test "a logit run writes its probabilities beside the raw scores" with scenarios {
   with_tool(() => {
     write_file("in.csv", ten_records)
-    expect run_command("{in_halves} --map logit -- model") == all_ten
+    expect run_command(new_run(split: halves, map: :logit)) == all_ten
     rows = calibrated_rows("out")
     expect rows[0][3..5] == ["0", "0.103515"] and rows[9][3..5] == ["1", "0.874767"]
   })
@@ -547,8 +551,8 @@ test "a logit run writes its probabilities beside the raw scores" with scenarios
 test "the default map is platt, which is also that of a folder that names none" with scenarios {
   with_tool(() => {
     write_file("in.csv", ten_records)
-    expect run_command(start) == all_ten
-    expect run_command(start_in("platt", :platt)) == all_ten
+    expect run_command(new_run()) == all_ten
+    expect run_command(new_run(folder: "platt", map: :platt)) == all_ten
     expect results_in("out") == results_in("platt")
 
     saved = read_file("out/run.json") else panic("the run saved it")
@@ -563,9 +567,9 @@ test "a rerun uses the run's map" with scenarios {
   with_tool(() => {
     map = each(MapName.all)
     write_file("in.csv", ten_records)
-    clean = run_command(start_in("clean", map))
+    clean = run_command(new_run(folder: "clean", map: map))
     write_file("broken", "1")
-    expect run_command(start_in("out", map)).exit_code == 1
+    expect run_command(new_run(map: map)).exit_code == 1
     remove_file("broken")
     expect run_command("rerun out") == clean
     expect results_in("out") == results_in("clean")
@@ -583,7 +587,7 @@ const all_held = CommandResult { ..complete, stderr: held_warning(5, 5) }
 test "a logit run with scores out of range keeps them all, and leaves no results" with scenarios {
   with_tool(() => {
     write_file("in.csv", two_out_of_range)
-    expect run_command("{in_halves} --map logit -- model") == logit_refusal("r125")
+    expect run_command(new_run(split: halves, map: :logit)) == logit_refusal("r125")
     expect results_in("out") == (none, none)
     expect run_command("rerun out") == logit_refusal("r125")
     expect results_in("out") == (none, none)
@@ -594,7 +598,7 @@ test "a logit run with scores out of range keeps them all, and leaves no results
 
 test "a logit rerun that finds a score out of range takes the earlier results away" with scenarios {
   with_tool(() => {
-    expect run_command(start_in("out", :logit)) == all_held
+    expect run_command(new_run(map: :logit)) == all_held
 
     // The score either comes from the command, or was edited by hand.
     if each(true, false) {
@@ -620,7 +624,7 @@ test "a logit rerun scores the missing folds, even while another's score is out 
   with_tool(() => {
     write_file("drift", "g")
     write_file("broken", "1 3")
-    result = run_command(start_in("out", :logit))
+    result = run_command(new_run(map: :logit))
     expect (result.exit_code, result.stdout) == (2, "")
     remove_file("broken")
     expect run_command("rerun out") == logit_refusal("g")
@@ -634,8 +638,8 @@ test "remap scores nothing, and otherwise does just what a fresh run with that m
     (first, second) = (each(MapName.all), each(MapName.all))
     write_file("in.csv", ten_records)
     write_file("broken", each("", "2", "1 3"))
-    fresh = run_command(start_in("fresh", second))
-    _ = run_command(start_in("out", first))
+    fresh = run_command(new_run(folder: "fresh", map: second))
+    _ = run_command(new_run(map: first))
     remove_file("broken")
 
     warnings = fresh.stderr.lines().filter(line => not line.contains("failed: the command"))
@@ -649,7 +653,7 @@ test "remap scores nothing, and otherwise does just what a fresh run with that m
 test "remap warns of a flat map" with scenarios {
   with_tool(() => {
     write_file("in.csv", input.replace(",0,0", ",1,0"))
-    expect run_command(start).exit_code == 0
+    expect run_command(new_run()).exit_code == 0
     result = run_command("remap out {each(MapName.all)}")
     expect (result.exit_code, result.stderr.count("has a flat map")) == (0, 3)
   })
@@ -684,7 +688,7 @@ test "an older folder can be remapped, but not to an unknown map or one that can
 
 // Makes a run in the folder out, and then damages one of its files.
 fn each_damaged_folder() {
-  expect run_command(start) == complete
+  expect run_command(new_run()) == complete
   (name, text) = each(
     ("fold-3.csv", "id,score\nb,1\n"),
     ("records.csv", input.replace("a,1,1", "a,1,0")),
@@ -709,8 +713,8 @@ test "a crash or a disk failure in a remap leaves no results from a map that isn
     with scenarios {
   with_tool(() => {
     write_file("in.csv", ten_records)
-    for map in [MapName.platt, :isotonic] { _ = run_command(start_in(map.name, map)) }
-    _ = run_command(start)
+    for map in [MapName.platt, :isotonic] { _ = run_command(new_run(folder: map.name, map: map)) }
+    _ = run_command(new_run())
 
     // The next command may be interrupted too, before the first one's changes are durable.
     next = each("rerun out", "remap out isotonic", "remap out platt")
@@ -738,7 +742,7 @@ test "a remap and another command at once act as if one ran after the other" wit
   with_tool(() => {
     write_file("in.csv", ten_records)
     write_file("broken", "1")
-    _ = run_command(start)
+    _ = run_command(new_run())
     remove_file("broken")
     check_concurrent("remap out isotonic", each("remap out logit", "rerun out", "compare out"))
   })
@@ -747,7 +751,7 @@ test "a remap and another command at once act as if one ran after the other" wit
 test "compare prints the same table whichever map is saved, and changes nothing" with scenarios {
   with_tool(() => {
     write_file("in.csv", ten_records)
-    expect run_command("{in_halves} --map {each(MapName.all)} -- model") == all_ten
+    expect run_command(new_run(split: halves, map: each(MapName.all))) == all_ten
     before = files_in("out")
     expect run_command("compare out") == CommandResult {
       stdout: """
@@ -788,7 +792,7 @@ test "compare leaves out a missing fold, and maps that can't take the scores" wi
 test "compare works on a logit run that was refused" with scenarios {
   with_tool(() => {
     write_file("in.csv", two_out_of_range)
-    expect run_command("{in_halves} --map logit -- model").exit_code == 2
+    expect run_command(new_run(split: halves, map: :logit)).exit_code == 2
     result = run_command("compare out")
     expect result.exit_code == 0 and result.stdout.contains("\nlogit,6,,\n")
   })
@@ -797,7 +801,7 @@ test "compare works on a logit run that was refused" with scenarios {
 test "remap and compare wait for a run that's still scoring" with scenarios {
   with_tool(() => {
     write_file("slow", "2")
-    _run = start_command(start)
+    _run = start_command(new_run())
     wait(5s)
     result = run_command(each("remap out isotonic", "compare out"))
     expect (result.exit_code, result.stderr) == (0, "")
@@ -807,7 +811,7 @@ test "remap and compare wait for a run that's still scoring" with scenarios {
 test "apply prints a probability for each row, and runs and changes nothing" with scenarios {
   with_tool(() => {
     write_file("in.csv", twelve_records)
-    expect run_command("run in.csv out --folds 3 --key 000102030405060708090a0b0c0d0e0f -- model")
+    expect run_command(new_run(split: "--folds 3 --key {counting_key}"))
       == CommandResult { stdout: "calibrated 12 of 12 records\n" }
     before = files_in("out")
 
@@ -827,7 +831,8 @@ test "apply prints a probability for each row, and runs and changes nothing" wit
 
 test "apply uses the staircase of an isotonic run" with scenarios {
   with_tool(() => {
-    run_ten_records(:isotonic)
+    write_file("in.csv", ten_records)
+    expect run_command(new_run(split: halves, map: :isotonic)) == all_ten
     write_file(
       "new.csv",
       "id,score\nn1,-7\nn2,0.19\nn3,0.2\nn4,0.49\nn5,0.5\nn6,0.69\nn7,0.7\nn8,12\n",
@@ -841,7 +846,8 @@ test "apply uses the staircase of an isotonic run" with scenarios {
 
 test "apply uses the curve of a logit run" with scenarios {
   with_tool(() => {
-    run_ten_records(:logit)
+    write_file("in.csv", ten_records)
+    expect run_command(new_run(split: halves, map: :logit)) == all_ten
     write_file("new.csv", "id,score\nn1,0\nn2,0.000001\nn3,0.05\nn4,0.5\nn5,0.8\nn6,1\n")
     expect run_command("apply out new.csv")
       == applied("n1,0.092138\nn2,0.092138\nn3,0.389809\nn4,0.512539\nn5,0.570714\nn6,0.915918\n")
@@ -850,7 +856,8 @@ test "apply uses the curve of a logit run" with scenarios {
 
 test "under logit, apply refuses the first score that's out of range" with scenarios {
   with_tool(() => {
-    run_ten_records(:logit)
+    write_file("in.csv", ten_records)
+    expect run_command(new_run(split: halves, map: :logit)) == all_ten
     write_file("wide.csv", "id,score\nn1,0.5\nn150,1.5\nn025,-0.25\n")
     expect run_command("apply out wide.csv") == logit_refusal("n150")
 
@@ -862,7 +869,7 @@ test "under logit, apply refuses the first score that's out of range" with scena
 test "under logit, apply looks at the saved scores first" with scenarios {
   with_tool(() => {
     write_file("in.csv", two_out_of_range)
-    expect run_command("{in_halves} --map logit -- model").exit_code == 2
+    expect run_command(new_run(split: halves, map: :logit)).exit_code == 2
     write_file("new.csv", "id,score\n{each("n150,1.5\n", "n1,0.5\n", "")}")
     expect run_command("apply out new.csv") == logit_refusal("r125")
 
@@ -874,7 +881,7 @@ test "under logit, apply looks at the saved scores first" with scenarios {
 test "apply warns of a flat map, even if there are no rows" with scenarios {
   with_tool(() => {
     write_file("in.csv", "id,x,label\na,1,1\nb,2,1\nc,3,0\nd,4,0\ne,5,0\nf,6,0\n")
-    expect run_command("{in_halves} --map {each("platt", "isotonic")} -- model").exit_code == 0
+    expect run_command(new_run(split: halves, map: each(MapName.platt, :isotonic))).exit_code == 0
     (rows, expected) = each(("n1,-10\nn2,10\n", "n1,0.361111\nn2,0.361111\n"), ("", ""))
     write_file("new.csv", "id,score\n{rows}")
     expect run_command("apply out new.csv") == CommandResult {
@@ -886,7 +893,7 @@ test "apply warns of a flat map, even if there are no rows" with scenarios {
 
 test "apply calibrates a run's own record without its fold, and says so" with scenarios {
   with_tool(() => {
-    expect run_command(start) == complete
+    expect run_command(new_run()) == complete
     write_file("new.csv", "id,score\na,1\nnew,1\nd,0\nnewer,0\n")
     expect run_command("apply out new.csv") == CommandResult {
       ..applied("a,0.750000\nnew,0.800000\nd,0.333333\nnewer,0.250000\n"),
@@ -898,7 +905,7 @@ test "apply calibrates a run's own record without its fold, and says so" with sc
 test "apply warns if the map of a run's own record is flat" with scenarios {
   with_tool(() => {
     write_file("in.csv", "id,x,label\na,1,1\nd,0,0\ng,1,1\n")
-    expect run_command(start).exit_code == 0
+    expect run_command(new_run()).exit_code == 0
     (id, warnings) = each(("a", 1), ("g", 0), ("new", 0))
     write_file("new.csv", "id,score\n{id},1\n")
     result = run_command("apply out new.csv")
@@ -910,7 +917,7 @@ test "apply needs no scores from an empty fold, but a run's own record needs ano
     with scenarios {
   with_tool(() => {
     write_file("in.csv", "id,x,label\nb,1,1\nd,0,0\n")  // Of two folds, both are in the first.
-    expect run_command("run in.csv out --folds 2 --key {key} -- model").stdout
+    expect run_command(new_run(split: "--folds 2 --key {zero_key}")).stdout
       == "calibrated 0 of 2 records\n"
     write_file("new.csv", "id,score\nnew,1\n")
     expect run_command("apply out new.csv") == applied("new,0.666667\n")
@@ -924,7 +931,7 @@ test "apply needs no scores from an empty fold, but a run's own record needs ano
 
 test "apply refuses a file that it can't read, or that has a bad row" with scenarios {
   with_tool(() => {
-    expect run_command(start) == complete
+    expect run_command(new_run()) == complete
     expect run_command("apply out new.csv") == refusal("new.csv: no such file or folder")
     expect run_command("apply out in.csv")
       == refusal("in.csv: the first line has to name the columns id and score, once each")
@@ -965,7 +972,7 @@ test "apply refuses a damaged folder, and changes nothing" with scenarios {
 test "a damaged folder or a missing fold comes before whatever is wrong with apply's file"
     with scenarios {
   with_tool(() => {
-    expect run_command(start) == complete
+    expect run_command(new_run()) == complete
     write_file("good.csv", "id,score\nnew,1\n")
     write_file("latin.csv", concat(["id,score\n", [0xe9], ",1\n"]))
     write_file("folder/file", "")
@@ -981,7 +988,7 @@ test "apply waits for a run that's still scoring" with scenarios {
   with_tool(() => {
     write_file("slow", "2")
     write_file("new.csv", "id,score\nnew,1\n")
-    _run = start_command(start)
+    _run = start_command(new_run())
     wait(5s)
     expect run_command("apply out new.csv") == applied("new,0.800000\n")
   })
@@ -989,7 +996,8 @@ test "apply waits for a run that's still scoring" with scenarios {
 
 test "apply and another command at once act as if one ran after the other" with scenarios {
   with_tool(() => {
-    run_ten_records(:platt)
+    write_file("in.csv", ten_records)
+    expect run_command(new_run(split: halves, map: :platt)) == all_ten
     write_file("new.csv", "id,score\nnew,0.3\n")
     write_file("broken", "1")
     check_concurrent("apply out new.csv", each("remap out isotonic", "rerun out 1"))
@@ -1000,11 +1008,11 @@ test "a failing run doesn't delete the scores of a newer run that took its folde
     with scenarios {
   with_tool(() => {
     write_file("slow", "1 2 3")
-    first = start_command(start)
+    first = start_command(new_run())
     wait(5s)
     on_disk(() => io.remove_tree("out"))
     remove_file("slow")
-    expect run_command(start) == complete
+    expect run_command(new_run()) == complete
     second = files_in("out")
 
     write_file("broken", "1 2 3")
@@ -1033,7 +1041,7 @@ fn Handover.happen(self) {
 }
 
 const every_command: List<Text> = [
-  start.replace("-- model", "--jobs 1 -- model"),
+  new_run(options: "--jobs 1"),
   "rerun out 1 2 3 --jobs 1",
   "remap out logit",
   "compare out",
@@ -1059,13 +1067,16 @@ fn run_undisturbed(command: Str, folder: Str) -> Undisturbed {
 fn make_two_folders(command: Str, handover: Handover) -> (Undisturbed, Undisturbed) {
   write_file("new.csv", "id,score\nnew,0.25\n")
   write_file("drift", "c d")
-  expect run_command(start_in("other", :isotonic)) == complete
+  expect run_command(new_run(folder: "other", map: :isotonic)) == complete
   for fold in 1..=3 { write_file("other/fold-{fold}.log", "the other run's") }
   remove_file("drift")
 
   own = handover.own_before
   fill(own, [])
-  if not command.starts_with("run") { expect run_command(start_in(own, :platt)) == complete }
+  if not command.starts_with("run") {
+    expect run_command(new_run(folder: own, map: :platt)) == complete
+  }
+
   if handover == :relinked { link("own", at: "out") }
   write_file("broken", "2")
   (run_undisturbed(command, own), run_undisturbed(command, "other"))
@@ -1147,7 +1158,7 @@ test "a command changes no file that its folder shares with another run by a har
 test "an older run opens if its records.csv is a link within the folder, but not out of it"
     with scenarios {
   with_tool(() => {
-    expect run_command(start) == complete
+    expect run_command(new_run()) == complete
     write_file("out/.records", input)
     link(".records", at: "out/records.csv")
     expect run_command("rerun out 2") == complete
@@ -1161,7 +1172,7 @@ test "a run refuses a records.csv that became a link while it waited its turn" w
   with_tool(() => {
     fill("out", [])
     turn = on_disk(() => io.lock("out/"))
-    waiting = start_command(start)
+    waiting = start_command(new_run())
     wait(5s)
     link("../in.csv", at: "out/records.csv")
     _ = take turn
@@ -1186,7 +1197,7 @@ fn details_in_out() -> Map<Text, unix.Metadata> {
 test "private records make a private run" with scenarios {
   with_tool(() => {
     set_mode("in.csv", 0o600)
-    expect run_command(start) == complete
+    expect run_command(new_run()) == complete
     expect details_in_out().map((_, file) => file.mode) == List.filled(10, 0o600)
   })
 }
@@ -1216,7 +1227,7 @@ test "a run's files have their usual modes, but are closed to whoever can't read
     }
 
     set_umask(umask)
-    expect run_command(start.replace("in.csv", "source")) == complete
+    expect run_command(new_run(records: "source")) == complete
     for name, file in details_in_out() {
       usual = if name == "records.csv" and copy_mode is some(mode) {
         mode
@@ -1234,7 +1245,7 @@ test "a run's files have their usual modes, but are closed to whoever can't read
 // Makes a run whose fold 2 is missing, and whose files anyone may read and write.
 fn make_open_run() {
   write_file("broken", "2")
-  expect run_command(start).exit_code == 1
+  expect run_command(new_run()).exit_code == 1
   remove_file("broken")
   for name in names_in("out") { set_mode("out/{name}", 0o666) }
 }
@@ -1272,9 +1283,9 @@ test "what rerun and remap write is closed to whoever can't read the folder's re
 test "no file that's made from private records is ever open, even before it has its name"
     with scenarios {
   with_tool(() => {
-    command = each(start, "rerun out 1", "rerun out", "remap out logit")
-    if command == start { write_file("out/records.csv", input) } else { make_open_run() }
-    set_mode(if command == start { "in.csv" } else { "out/records.csv" }, 0o600)
+    command = each(new_run(), "rerun out 1", "rerun out", "remap out logit")
+    if command == new_run() { write_file("out/records.csv", input) } else { make_open_run() }
+    set_mode(if command == new_run() { "in.csv" } else { "out/records.csv" }, 0o600)
 
     // Another run shares the earlier files, which therefore mustn't be closed where they are.
     earlier = details_in_out()
@@ -1314,7 +1325,7 @@ test "logit doesn't blame tiny scores that rise with their labels" with scenario
       "id,x,label\na,1e-11,0\nb,2e-11,0\nc,3e-11,0\nd,4e-11,0\ne,5e-11,0\n"
         + "f,6e-11,1\ng,7e-11,1\nh,8e-11,1\ni,9e-11,1\nj,10e-11,1\n",
     )
-    expect run_command("{in_halves} --map logit -- model") == CommandResult {
+    expect run_command(new_run(split: halves, map: :logit)) == CommandResult {
       ..all_ten,
       stderr: held_warning(10, 10)
         + "crossfit: fold 1 has a flat map\ncrossfit: fold 2 has a flat map\n",
@@ -1330,7 +1341,7 @@ test "a run and apply say how many scores logit holds, and give the same probabi
       "id,x,label\na,0,0\nb,1e-12,0\nc,2e-11,0\nd,3e-10,1\ne,4e-9,0\n"
         + "f,5e-8,1\ng,0.000001,0\nh,0.4,1\ni,0.999999,1\nj,0.9999999,1\n",
     )
-    expect run_command("{in_halves} --map logit -- model")
+    expect run_command(new_run(split: halves, map: :logit))
       == CommandResult { ..all_ten, stderr: held_warning(7, 10) }
 
     write_file("new.csv", "id,score\nn1,1e-9\nn2,0.5\nn3,1\n")
@@ -1379,7 +1390,7 @@ test "every command warns once, and blames no score, just if logit holds over ha
 
     // At first g's fold is missing, so only four scores are saved.
     write_file("broken", "2")
-    expect_warnings(run_command(start_in("out", :logit)), :logit, saved[..4])
+    expect_warnings(run_command(new_run(map: :logit)), :logit, saved[..4])
     remove_file("broken")
     expect_warnings(run_command("rerun out"), :logit, saved)
     for map in MapName.all {
@@ -1396,7 +1407,7 @@ test "every command warns once, and blames no score, just if logit holds over ha
 
 test "a refusal doesn't warn of held scores" with scenarios {
   with_tool(() => {
-    expect run_command(start_in("out", :logit)) == all_held
+    expect run_command(new_run(map: :logit)) == all_held
     write_file("new.csv", "id,score\nn1,0.5\nn2,2\n")
     expect run_command("apply out new.csv") == logit_refusal("n2")
 
@@ -1405,7 +1416,9 @@ test "a refusal doesn't warn of held scores" with scenarios {
       == logit_refusal("g")
 
     write_file("in.csv", "id,x,label\nb,1,1\nd,0,0\n")  // Of two folds, both are in the first.
-    expect run_command("run in.csv lone --folds 2 --key {key} --map logit -- model").exit_code == 1
+    expect run_command(
+      new_run(folder: "lone", split: "--folds 2 --key {zero_key}", map: :logit)
+    ).exit_code == 1
     write_file("new.csv", "id,score\nd,0\n")
     expect run_command("apply lone new.csv") == refusal(
       "new.csv: the id d is one of the run's records, and no other fold has any to fit on"

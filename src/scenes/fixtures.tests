@@ -1,8 +1,14 @@
 // The records that several scenes use, and what a run makes of them.
 import server/scenarios { CommandResult }
 
-// With this key, a and d are in fold 1, g is in fold 2, and b and c are in fold 3.
-pub const key = "00000000000000000000000000000000"
+pub const zero_key = "00000000000000000000000000000000"
+pub const counting_key = "000102030405060708090a0b0c0d0e0f"
+
+// How a run splits its records. In thirds, a and d are in fold 1, g is in fold 2, and b and c are
+// in fold 3.
+pub const thirds = "--folds 3 --bins 2 --key {zero_key}"
+pub const halves = "--folds 2 --key {counting_key}"
+pub const default_split = ""  // 5 folds, by a random key
 
 pub const input = "id,x,label\na,1,1\nb,1,1\nc,0,0\nd,0,0\ng,1,1\n"
 

@@ -1,21 +1,20 @@
 // Steps that several scenes use. A helper for just one subject is in that subject's file.
 import file_details
 import io
-import server/scenarios { CommandResult, main_host, read_file, run_command, write_file }
+import server/scenarios { CommandResult, main_host, read_file, write_file }
 import /src/maps { MapName }
-import ./fixtures { all_ten, calibrated, key, reliability_table, ten_records, twelve_records }
+import ./fixtures { calibrated, reliability_table, thirds, twelve_records }
 
-pub const start = "run in.csv out --folds 3 --bins 2 --key {key} -- model"
-
-pub fn start_in(folder: Str, map: MapName) -> Text {
-  "run in.csv {folder} --folds 3 --bins 2 --key {key} --map {map} -- model"
-}
-
-pub const in_halves = "run in.csv out --folds 2 --key 000102030405060708090a0b0c0d0e0f"
-
-pub fn run_ten_records(map: MapName) {
-  write_file("in.csv", ten_records)
-  expect run_command("{in_halves} --map {map} -- model") == all_ten
+// Returns the command line of a new run, which the fake model scores. With no `map`, it names none.
+pub fn new_run(
+  records: Str = "in.csv",
+  folder: Str = "out",
+  split: Str = thirds,
+  map: MapName? = none,
+  options: Str = "",
+) -> Text {
+  map_option = if map is some(name) { "--map {name}" } else { "" }
+  "run {records} {folder} {split} {map_option} {options} -- model"
 }
 
 // Writes a folder from before there were maps. Fold 2 is missing, and most scores are out of range.
