@@ -13,8 +13,8 @@ import ./scenes/fixtures {
   input, reliability_table, ten_records, twelve_records, two_out_of_range, zero_key,
 }
 import ./scenes/helpers {
-  applied, calibrated_rows, contents, expect_complete_results, files_in, fill, link, logit_refusal,
-  names_in, new_run, on_disk, refusal, results_in, write_old_folder,
+  applied, calibrated_rows, expect_complete_results, fill, link, logit_refusal, names_in, new_run,
+  on_disk, read_results, read_run_without_logs, read_whole_folder, refusal, write_old_folder,
 }
 
 // A scoring command whose score is the column x. If the file "broken" names its fold, it prints
@@ -553,13 +553,13 @@ test "the default map is platt, which is also that of a folder that names none" 
     write_file("in.csv", ten_records)
     expect run_command(new_run()) == all_ten
     expect run_command(new_run(folder: "platt", map: :platt)) == all_ten
-    expect results_in("out") == results_in("platt")
+    expect read_results("out") == read_results("platt")
 
     saved = read_file("out/run.json") else panic("the run saved it")
     expect saved.contains(`"map": "platt",`)
     write_file("out/run.json", saved.replace(`"map": "platt",`, ""))
     expect run_command("rerun out") == all_ten
-    expect results_in("out") == results_in("platt")
+    expect read_results("out") == read_results("platt")
   })
 }
 
@@ -572,7 +572,7 @@ test "a rerun uses the run's map" with scenarios {
     expect run_command(new_run(map: map)).exit_code == 1
     remove_file("broken")
     expect run_command("rerun out") == clean
-    expect results_in("out") == results_in("clean")
+    expect read_results("out") == read_results("clean")
   })
 }
 
@@ -588,9 +588,9 @@ test "a logit run with scores out of range keeps them all, and leaves no results
   with_tool(() => {
     write_file("in.csv", two_out_of_range)
     expect run_command(new_run(split: halves, map: :logit)) == logit_refusal("r125")
-    expect results_in("out") == (none, none)
+    expect read_results("out") == (none, none)
     expect run_command("rerun out") == logit_refusal("r125")
-    expect results_in("out") == (none, none)
+    expect read_results("out") == (none, none)
     expect run_command("remap out platt") == CommandResult { stdout: "calibrated 6 of 6 records\n" }
     expect Exec.calls.size == 2
   })
@@ -609,7 +609,7 @@ test "a logit rerun that finds a score out of range takes the earlier results aw
     }
 
     expect run_command("rerun out") == logit_refusal("g")
-    expect results_in("out") == (none, none)
+    expect read_results("out") == (none, none)
     expect read_file("out/fold-2.csv") == "id,score\ng,1.5\n"
 
     remove_file("out/fold-2.csv")
@@ -645,7 +645,7 @@ test "remap scores nothing, and otherwise does just what a fresh run with that m
     warnings = fresh.stderr.lines().filter(line => not line.contains("failed: the command"))
     expect run_command("remap out {second}")
       == CommandResult { ..fresh, stderr: warnings.map(line => "{line}\n").join("") }
-    expect files_in("out") == files_in("fresh")
+    expect read_run_without_logs("out") == read_run_without_logs("fresh")
     expect Exec.calls.size == 6
   })
 }
@@ -663,9 +663,9 @@ test "an older folder can be remapped, but not to an unknown map or one that can
     with scenarios {
   with_tool(() => {
     write_old_folder()
-    untouched = files_in("old")
+    untouched = read_run_without_logs("old")
     expect run_command("remap old logit") == logit_refusal("diego")
-    expect files_in("old") == untouched
+    expect read_run_without_logs("old") == untouched
 
     expect run_command("remap old isotonic") == CommandResult {
       exit_code: 1,
@@ -677,11 +677,11 @@ test "an older folder can be remapped, but not to an unknown map or one that can
         """,
     }
 
-    remapped = files_in("old")
+    remapped = read_run_without_logs("old")
     for name in ["logit", "raw", "Platt", ""] {
       result = run_command("remap old {name}".trim())
       expect (result.exit_code, result.stdout) == (2, "")
-      expect files_in("old") == remapped
+      expect read_run_without_logs("old") == remapped
     }
   })
 }
@@ -702,10 +702,10 @@ fn each_damaged_folder() {
 test "remap and compare refuse a damaged folder, and change nothing" with scenarios {
   with_tool(() => {
     each_damaged_folder()
-    before = files_in("out")
+    before = read_run_without_logs("out")
     result = run_command(each("remap out isotonic", "compare out"))
     expect (result.exit_code, result.stdout) == (2, "")
-    expect files_in("out") == before
+    expect read_run_without_logs("out") == before
   })
 }
 
@@ -734,7 +734,7 @@ test "a crash or a disk failure in a remap leaves no results from a map that isn
     }
 
     expect run_command("rerun out").exit_code == 0
-    expect files_in("out") == files_in(saved)
+    expect read_run_without_logs("out") == read_run_without_logs(saved)
   })
 }
 
@@ -752,7 +752,7 @@ test "compare prints the same table whichever map is saved, and changes nothing"
   with_tool(() => {
     write_file("in.csv", ten_records)
     expect run_command(new_run(split: halves, map: each(MapName.all))) == all_ten
-    before = files_in("out")
+    before = read_run_without_logs("out")
     expect run_command("compare out") == CommandResult {
       stdout: """
         map,records,log_loss,brier
@@ -764,7 +764,7 @@ test "compare prints the same table whichever map is saved, and changes nothing"
         """,
     }
 
-    expect files_in("out") == before
+    expect read_run_without_logs("out") == before
     expect Exec.calls.size == 2
   })
 }
@@ -772,7 +772,7 @@ test "compare prints the same table whichever map is saved, and changes nothing"
 test "compare leaves out a missing fold, and maps that can't take the scores" with scenarios {
   with_tool(() => {
     write_old_folder()
-    before = files_in("old")
+    before = read_run_without_logs("old")
     expect run_command("compare old") == CommandResult {
       exit_code: 1,
       stdout: """
@@ -785,7 +785,7 @@ test "compare leaves out a missing fold, and maps that can't take the scores" wi
         """,
     }
 
-    expect files_in("old") == before
+    expect read_run_without_logs("old") == before
   })
 }
 
@@ -813,7 +813,7 @@ test "apply prints a probability for each row, and runs and changes nothing" wit
     write_file("in.csv", twelve_records)
     expect run_command(new_run(split: "--folds 3 --key {counting_key}"))
       == CommandResult { stdout: "calibrated 12 of 12 records\n" }
-    before = files_in("out")
+    before = read_run_without_logs("out")
 
     write_file(
       "new.csv",
@@ -824,7 +824,7 @@ test "apply prints a probability for each row, and runs and changes nothing" wit
 
     write_file("header.csv", "id,score\n")
     expect run_command("apply out header.csv") == applied("")
-    expect files_in("out") == before
+    expect read_run_without_logs("out") == before
     expect Exec.calls.size == 3
   })
 }
@@ -949,11 +949,11 @@ test "apply refuses a file that it can't read, or that has a bad row" with scena
 test "apply refuses a run with a missing fold, and doesn't score it" with scenarios {
   with_tool(() => {
     write_old_folder()
-    before = files_in("old")
+    before = read_run_without_logs("old")
     write_file("new.csv", each("id,score\nn1,-10\nn2,10\n", "id,score\n", ""))
     expect run_command("apply old new.csv")
       == refusal("the run isn't finished: missing folds: 2 (`crossfit rerun` tries them again)")
-    expect files_in("old") == before
+    expect read_run_without_logs("old") == before
     expect Exec.calls.is_empty()
   })
 }
@@ -961,11 +961,11 @@ test "apply refuses a run with a missing fold, and doesn't score it" with scenar
 test "apply refuses a damaged folder, and changes nothing" with scenarios {
   with_tool(() => {
     each_damaged_folder()
-    before = files_in("out")
+    before = read_run_without_logs("out")
     write_file("new.csv", "id,score\nnew,1\n")
     result = run_command("apply out new.csv")
     expect (result.exit_code, result.stdout) == (2, "")
-    expect files_in("out") == before
+    expect read_run_without_logs("out") == before
   })
 }
 
@@ -1013,11 +1013,11 @@ test "a failing run doesn't delete the scores of a newer run that took its folde
     on_disk(() => io.remove_tree("out"))
     remove_file("slow")
     expect run_command(new_run()) == complete
-    second = files_in("out")
+    second = read_run_without_logs("out")
 
     write_file("broken", "1 2 3")
     expect first.wait_for_exit(1m) is not none
-    expect files_in("out") == second
+    expect read_run_without_logs("out") == second
     expect (first.exit_code(), first.stdout()) == (2, "")
   })
 }
@@ -1040,31 +1040,42 @@ fn Handover.happen(self) {
   if self != :relinked { on_disk(() => io.rename("other", "out", durable: false)) }
 }
 
-const every_command: List<Text> = [
-  new_run(options: "--jobs 1"),
-  "rerun out 1 2 3 --jobs 1",
-  "remap out logit",
-  "compare out",
-  "apply out new.csv",
-]
+table Command | scores_folds: Bool | needs_a_run: Bool {
+  run         | true               | false
+  rerun       | true               | true
+  remap       | false              | true
+  compare     | false              | true
+  apply       | false              | true
+}
+
+// Returns the command line that does this in a folder. Folds are scored one at a time.
+fn Command.on(self, folder: Str) -> Text {
+  match self {
+    :run => new_run(folder: folder, options: "--jobs 1")
+    :rerun => "rerun {folder} 1 2 3 --jobs 1"
+    :remap => "remap {folder} logit"
+    :compare => "compare {folder}"
+    :apply => "apply {folder} new.csv"
+  }
+}
 
 // A folder's files before a command, and what the command does if it has the folder to itself.
 data Undisturbed { before: List<(Text, Text)>, after: List<(Text, Text)>, outcome: (Int, Text) }
 
-fn run_undisturbed(command: Str, folder: Str) -> Undisturbed {
-  before = contents(folder)
+fn run_undisturbed(command: Command, folder: Str) -> Undisturbed {
+  before = read_whole_folder(folder)
   fill("{folder}-twin", before)
-  result = run_command(command.replace(" out", " {folder}-twin"))
+  result = run_command(command.on("{folder}-twin"))
   Undisturbed {
     before,
-    after: contents("{folder}-twin"),
+    after: read_whole_folder("{folder}-twin"),
     outcome: (result.exit_code, result.stdout),
   }
 }
 
 // Makes "out" a folder for the command, and "other" a run with other scores, logs and map. From
 // then on fold 2 fails. Returns what the command would do to each.
-fn make_two_folders(command: Str, handover: Handover) -> (Undisturbed, Undisturbed) {
+fn make_two_folders(command: Command, handover: Handover) -> (Undisturbed, Undisturbed) {
   write_file("new.csv", "id,score\nnew,0.25\n")
   write_file("drift", "c d")
   expect run_command(new_run(folder: "other", map: :isotonic)) == complete
@@ -1073,7 +1084,7 @@ fn make_two_folders(command: Str, handover: Handover) -> (Undisturbed, Undisturb
 
   own = handover.own_before
   fill(own, [])
-  if not command.starts_with("run") {
+  if command.needs_a_run {
     expect run_command(new_run(folder: own, map: :platt)) == complete
   }
 
@@ -1084,34 +1095,35 @@ fn make_two_folders(command: Str, handover: Handover) -> (Undisturbed, Undisturb
 
 test "a command that's waiting its turn keeps to the folder that it opened" with scenarios {
   with_tool(() => {
-    (command, handover) = (each(every_command), each(Handover.all))
+    (command, handover) = (each(Command.all), each(Handover.all))
     (own, other) = make_two_folders(command, handover)
     turn = on_disk(() => io.lock("out/"))
-    waiting = start_command(command)
+    waiting = start_command(command.on("out"))
     wait(5s)
     handover.happen()
     _ = take turn
 
     outcome = (waiting.wait_for_exit(1m) else panic("it has its turn"), waiting.stdout())
-    expect contents(handover.other_after) == other.before
+    expect read_whole_folder(handover.other_after) == other.before
     expect outcome == if handover == :removed { (2, "") } else { own.outcome }
-    if handover != :removed { expect contents("own") == own.after }
+    if handover != :removed { expect read_whole_folder("own") == own.after }
   })
 }
 
 test "a command that's scoring keeps to the folder that it opened" with scenarios {
   with_tool(() => {
-    (command, handover) = (each(every_command[..2]), each(Handover.all))
+    command = each(Command.all.filter(one => one.scores_folds))
+    handover = each(Handover.all)
     (own, other) = make_two_folders(command, handover)
     write_file("slow", each("1", "2", "3"))
-    scoring = start_command(command)
+    scoring = start_command(command.on("out"))
     wait(5s)
     handover.happen()
 
     outcome = (scoring.wait_for_exit(1m) else panic("its folds end"), scoring.stdout())
-    expect contents(handover.other_after) == other.before
+    expect read_whole_folder(handover.other_after) == other.before
     expect outcome == if handover == :removed { (2, "") } else { own.outcome }
-    if handover != :removed { expect contents("own") == own.after }
+    if handover != :removed { expect read_whole_folder("own") == own.after }
   })
 }
 
@@ -1119,23 +1131,28 @@ test "whenever a folder's name is taken, a command uses just one of the two fold
     with scenarios {
   set_time_limit(120s)
   with_tool(() => {
-    (command, handover) = (each(every_command), each(Handover.all))
+    (command, handover) = (each(Command.all), each(Handover.all))
     (own, other) = make_two_folders(command, handover)
-    last = if command.contains("--jobs") { 250 } else { 100 }  // Scoring takes more operations.
+    last = if command.scores_folds { 250 } else { 100 }  // Scoring takes more operations.
     operation = each(1..=last)
-    (result, handed_over) =
-      sim.pause_at_file_operation(operation, 1m, () => run_command(command), _ => handover.happen())
+    (result, handed_over) = sim.pause_at_file_operation(
+      operation,
+      1m,
+      () => run_command(command.on("out")),
+      _ => handover.happen(),
+    )
 
     if operation == last { expect handed_over is none }  // So no operation was left out.
     if handed_over is none { handover.happen() }
     outcome = (result.exit_code, result.stdout)
-    others = contents(handover.other_after)
+    others = read_whole_folder(handover.other_after)
     if handover == :removed {
       expect (others == other.before and (outcome == own.outcome or outcome == (2, "")))
         or (others, outcome) == (other.after, other.outcome)
     } else {
-      expect (contents("own"), others, outcome) == (own.after, other.before, own.outcome)
-        or (contents("own"), others, outcome) == (own.before, other.after, other.outcome)
+      found = (read_whole_folder("own"), others, outcome)
+      expect found == (own.after, other.before, own.outcome)
+        or found == (own.before, other.after, other.outcome)
     }
   })
 }
@@ -1143,15 +1160,15 @@ test "whenever a folder's name is taken, a command uses just one of the two fold
 test "a command changes no file that its folder shares with another run by a hard link"
     with scenarios {
   with_tool(() => {
-    command = each(every_command[1..])
+    command = each(Command.all.filter(one => one.needs_a_run))
     (_, other) = make_two_folders(command, :renamed)
     fill("copy", [])
     for (name, _) in other.before {
       on_disk(() => file_details.make_hard_link("other/{name}", at: "copy/{name}"))
     }
 
-    _ = run_command(command.replace(" out", " copy"))
-    expect contents("other") == other.before and contents("copy") == other.after
+    _ = run_command(command.on("copy"))
+    expect read_whole_folder("other") == other.before and read_whole_folder("copy") == other.after
   })
 }
 

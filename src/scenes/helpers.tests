@@ -52,18 +52,19 @@ pub fn calibrated_rows(folder: Str) -> List<List<Text>> {
   text.lines()[1..].map(line => line.split(',').map(cell => "{cell}"))
 }
 
-pub fn results_in(folder: Str) -> (Text?, Text?) {
+// The texts of calibrated.csv and reliability.csv.
+pub fn read_results(folder: Str) -> (Text?, Text?) {
   (read_file("{folder}/calibrated.csv"), read_file("{folder}/reliability.csv"))
 }
 
-// All that a folder holds, apart from logs.
-pub fn files_in(folder: Str) -> List<Text?> {
+// The texts of a run's records, scores, results and settings, if it has at most three folds.
+pub fn read_run_without_logs(folder: Str) -> List<Text?> {
   names = ["records", "fold-1", "fold-2", "fold-3", "calibrated", "reliability"]
   names.map(name => read_file("{folder}/{name}.csv")) + [read_file("{folder}/run.json")]
 }
 
-// The name and the text of each file in a folder, logs included.
-pub fn contents(folder: Str) -> List<(Text, Text)> {
+// The name and the text of each file in a folder, logs and hidden files included.
+pub fn read_whole_folder(folder: Str) -> List<(Text, Text)> {
   names_in("./{folder}").map(name => (name, on_disk(() => io.read_text("./{folder}/{name}"))))
 }
 
@@ -74,6 +75,7 @@ pub fn on_disk<T>(f: fn() -> T fails io.Error) -> T {
   main_host().run_function(() => f() catch e { panic("{e}") })
 }
 
+// Makes a folder that holds these files, each given by its name and its text.
 pub fn fill(folder: Str, files: [(Text, Text)]) {
   on_disk(() => io.make_folders("./{folder}"))
   for (name, text) in files { write_file("{folder}/{name}", text) }
