@@ -34,44 +34,8 @@ fn model(_name: Str) -> u8 {
   if broken.contains("{fold}") { 3 } else { 0 }
 }
 
-fn with_tool(scene: fn()) {
+pub fn with_tool(scene: fn()) {
   scenarios.run(main, autostart: false, files: [("in.csv", input)], other_programs: model, scene)
-}
-
-test "a run writes probabilities and a reliability table" with scenarios {
-  with_tool(() => {
-    expect run_command(new_run()) == complete
-    expect_complete_results()
-  })
-}
-
-test "a failed fold's records are missing, and the others are calibrated without it"
-    with scenarios {
-  with_tool(() => {
-    write_file("broken", "2")
-    expect run_command(new_run()) == CommandResult {
-      exit_code: 1,
-      stdout: "calibrated 4 of 5 records\n",
-      stderr: """
-        crossfit: fold 2 failed: the command exited with 3 (log: out/fold-2.log)
-        crossfit: missing folds: 2 (`crossfit rerun` tries them again)
-
-        """,
-    }
-
-    expect read_file("out/calibrated.csv") == calibrated_without_fold_2
-  })
-}
-
-test "nothing is calibrated unless two folds have scores" with scenarios {
-  with_tool(() => {
-    broken = each("1 3", "1 2 3")
-    write_file("broken", broken)
-    result = run_command(new_run())
-    expect (result.exit_code, result.stdout) == (1, "calibrated 0 of 5 records\n")
-    expect read_file("out/calibrated.csv")?.contains(",calibrated") == false
-    expect result.stderr.contains("only one fold has scores") == (broken == "1 3")
-  })
 }
 
 test "a flat map is reported" with scenarios {
@@ -82,29 +46,6 @@ test "a flat map is reported" with scenarios {
 
     write_file("in.csv", input.replace(",1,1", ",0.25,1").replace(",0,0", ",0.75,0"))
     expect run_command(new_run(folder: "falling", map: each(MapName.all))) == result
-  })
-}
-
-test "a run never overwrites another run, or other files" with scenarios {
-  with_tool(() => {
-    expect run_command(new_run()) == complete
-    expect run_command(new_run(split: default_split)) == refusal("out: it already holds a run")
-    expect read_file("out/calibrated.csv") == calibrated
-
-    name = each("records.csv", "calibrated.csv", "fold-1.csv", "fold-1.log", "notes.txt")
-    write_file("mine/{name}", "my own")
-    expect run_command(new_run(folder: "mine", split: default_split))
-      == refusal("mine: it isn't empty")
-    expect read_file("mine/{name}") == "my own"
-  })
-}
-
-test "a run may start beside hidden files, and its own records" with scenarios {
-  with_tool(() => {
-    write_file("out/.gitignore", "*")
-    write_file("out/records.csv", input)
-    expect run_command(new_run()) == complete
-    expect read_file("out/.gitignore") == "*"
   })
 }
 
@@ -179,118 +120,6 @@ test "bad input is refused before anything is written" with scenarios {
 
     expect run_command("run in.csv out").exit_code == 2
     expect read_file("out/records.csv") is none
-  })
-}
-
-test "a rerun scores only the missing folds, and gives a clean run's results" with scenarios {
-  with_tool(() => {
-    broken = each("", "1", "2", "3", "12", "23", "123")
-    write_file("broken", broken)
-    _ = run_command(new_run())
-    remove_file("broken")
-    remove_file("in.csv")
-
-    expect run_command("rerun out") == complete
-    expect Exec.calls.size == 3 + broken.size
-    expect_complete_results()
-  })
-}
-
-test "one fold can be rerun on its own" with scenarios {
-  with_tool(() => {
-    write_file("broken", "2 3")
-    _ = run_command(new_run())
-    remove_file("broken")
-
-    expect run_command("rerun out 3").exit_code == 1
-    expect read_file("out/calibrated.csv") == calibrated_without_fold_2
-    expect run_command("rerun out 2 2") == complete
-    expect Exec.calls.size == 5
-    expect_complete_results()
-  })
-}
-
-test "a random key is saved, so a rerun keeps the folds" with scenarios {
-  with_tool(() => {
-    write_file("in.csv", "id,x,label\n" + List.filled_by(60, n => "{n},{n},{n / 30}\n").join(""))
-    expect run_command(new_run(split: default_split)).exit_code == 0
-    first = read_file("out/calibrated.csv")
-    remove_file("out/fold-1.csv")
-    expect run_command("rerun out 1 2").exit_code == 0
-    expect read_file("out/calibrated.csv") == first
-
-    expect run_command(new_run(folder: "other", split: default_split)).exit_code == 0
-    expect read_file("other/calibrated.csv") != first
-  })
-}
-
-test "a rerun that gives other scores changes nothing, and says so" with scenarios {
-  with_tool(() => {
-    expect run_command(new_run()) == complete
-
-    // One changed score is enough, wherever it is in its fold, and whichever fold ends last.
-    (id, fold) = each(("a", 1), ("d", 1), ("g", 2), ("b", 3), ("c", 3))
-    saved = read_file("out/fold-{fold}.csv")
-    write_file("drift", id)
-    expect run_command("rerun out {each("{fold}", "1 2 3")}") == CommandResult {
-      ..complete,
-      exit_code: 1,
-      stderr: "crossfit: fold {fold} gave other scores than before, so the earlier ones were kept\n",
-    }
-
-    expect read_file("out/fold-{fold}.csv") == saved
-    expect_complete_results()
-  })
-}
-
-test "a fold that fails when it's rerun becomes missing" with scenarios {
-  with_tool(() => {
-    expect run_command(new_run()) == complete
-    write_file("broken", "2")
-    expect run_command("rerun out 2").exit_code == 1
-    expect read_file("out/calibrated.csv") == calibrated_without_fold_2
-  })
-}
-
-// Returns a command that scores all three folds with these options: a new run, or either kind of
-// rerun. A rerun's folder is prepared first, by a run with other options, which mustn't carry over.
-fn each_way_to_score(options: Str) -> Text {
-  way = each("run", "rerun out", "rerun out 1 2 3")
-  if way == "run" { return new_run(options: options) }
-  write_file("broken", "1 2 3")
-  expect run_command(new_run(options: "--jobs 1 --timeout 2s")).exit_code == 1
-  remove_file("broken")
-  "{way} {options}".trim()
-}
-
-test "--jobs limits how many folds run at once, in a run and in a rerun" with scenarios {
-  with_tool(() => {
-    (options, rounds) = each(("--jobs 1", 3), ("-j 2", 2), ("--jobs 3", 1), ("", 1))
-    command = each_way_to_score(options)
-    write_file("slow", "1 2 3")
-    begun = Clock.monotonic()
-    expect run_command(command) == complete
-    expect (Clock.monotonic() - begun).seconds() == 10 * rounds
-    expect_complete_results()
-  })
-}
-
-test "--timeout fails just the folds that take longer, in a run and in a rerun" with scenarios {
-  with_tool(() => {
-    command = each_way_to_score("--timeout 9s")
-    write_file("slow", "2")
-    result = run_command(command)
-    expect result.exit_code == 1
-    expect result.stderr.starts_with("crossfit: fold 2 failed: the command ran out of time")
-    expect read_file("out/calibrated.csv") == calibrated_without_fold_2
-  })
-}
-
-test "a fold's time starts when it does, and not while it waits for its turn" with scenarios {
-  with_tool(() => {
-    command = each_way_to_score("--timeout 11s --jobs 1")
-    write_file("slow", "1 2 3")
-    expect run_command(command) == complete
   })
 }
 
@@ -409,122 +238,6 @@ test "of two runs that start in one folder at once, only one does" with scenario
   with_tool(
     () => check_concurrent(new_run(), new_run(split: "--folds 3 --bins 3 --key {zero_key}"))
   )
-}
-
-test "a fold with no records isn't scored, and isn't missing" with scenarios {
-  with_tool(() => {
-    write_file("in.csv", input.replace("g,1,1\n", ""))
-    expect run_command(new_run()) == CommandResult { stdout: "calibrated 4 of 4 records\n" }
-    expect run_command(each("rerun out", "rerun out 2"))
-      == CommandResult { stdout: "calibrated 4 of 4 records\n" }
-    expect Exec.calls.size == 2
-    expect read_file("out/calibrated.csv")
-      == calibrated_without_fold_2.replace("g,2,1,,,missing\n", "")
-  })
-}
-
-test "a folder that an earlier version wrote can be finished" with scenarios {
-  with_tool(() => {
-    write_file(
-      "out/run.json",
-      `{"key": "00000000000000000000000000000000", "folds": 3, "bins": 2, "command": ["model", "-v"], "records_sha256": "2515ad369569805d9e29629a402933a6375f643fd3b7e114098d02eb5f45c749"}`,
-    )
-    write_file("out/records.csv", input)
-    write_file("out/fold-1.csv", "id,score\na,1\nd,0\n")
-    write_file("out/fold-3.csv", "id,score\nb,1\nc,0\n")
-    expect run_command("rerun out") == complete
-    expect Exec.calls == [["model", "-v"]]
-    expect_complete_results()
-  })
-}
-
-// Starts a run on records that are numbered from 0, each with this score and label.
-fn run_on(folder: Str, drawn: [(i8, Bool)]) -> List<List<Text>> {
-  var text = "id,x,label\n"
-  for id, (score, is_positive) in drawn {
-    text.add("{id},{score},{if is_positive { 1 } else { 0 }}\n")
-  }
-
-  write_file("in.csv", text)
-  expect run_command(new_run(folder: folder)).exit_code == 0
-  calibrated_rows(folder)
-}
-
-test "a record's line in the results doesn't depend on the rest of its fold" (
-  first: [(i8, Bool); 12],
-  second: [(i8, Bool); 12],
-  chosen: u8,
-) with scenarios {
-  with_tool(() => {
-    before = run_on("before", first)
-    at = Int(chosen) % first.size
-    var changed = first
-    for i, row in before {
-      if row[1] == before[at][1] { changed[i] = second[i] }
-    }
-
-    changed[at] = (first[at].0, not first[at].1)
-    after = run_on("after", changed)
-    expect after[at][3..] == before[at][3..]
-    expect after[at][3] == "{first[at].0}" and after[at][5] == "calibrated"
-  })
-}
-
-// Each array has an item for each of the three folds.
-data Rerun { named: [Bool; 3], broken: [Bool; 3], drifting: [Bool; 3], deleted: [Bool; 3] }
-
-type Reruns = List<Rerun> where it.size <= 4
-
-type Saved = nothing | plain | drifted
-
-// Lists the words of the folds that are chosen.
-fn words_for(words: [Str; 3], is_chosen: fn(Int) -> Bool) -> Text {
-  [0, 1, 2].filter(at => is_chosen(at)).map(at => words[at]).join(" ")
-}
-
-fn set_model(is_broken: fn(Int) -> Bool, is_drifting: fn(Int) -> Bool) {
-  write_file("broken", words_for(["1", "2", "3"], is_broken))
-  write_file("drift", words_for(["d", "g", "b"], is_drifting))
-}
-
-test "after any reruns, the results are those of one run that got the same scores" (reruns: Reruns)
-    with scenarios {
-  with_tool(() => {
-    expect run_command(new_run()) == complete
-    var saved = [Saved.plain; 3]
-    for number, rerun in reruns {
-      var children = Exec.calls.size, is_contradicted = false
-      for at in 0..3 {
-        if rerun.deleted[at] {
-          remove_file("out/fold-{at + 1}.csv")
-          saved[at] = :nothing
-        }
-
-        is_scored = if rerun.named.has(true) { rerun.named[at] } else { saved[at] == :nothing }
-        if not is_scored { continue }
-        children += 1
-        printed: Saved = if rerun.drifting[at] { :drifted } else { :plain }
-        if rerun.broken[at] {
-          saved[at] = :nothing
-        } else if saved[at] == :nothing {
-          saved[at] = printed
-        } else if saved[at] != printed {
-          is_contradicted = true
-        }
-      }
-
-      set_model(at => rerun.broken[at], at => rerun.drifting[at])
-      result = run_command("rerun out {words_for(["1", "2", "3"], at => rerun.named[at])}".trim())
-      expect result.exit_code == if is_contradicted or saved.has(:nothing) { 1 } else { 0 }
-      expect Exec.calls.size == children
-
-      set_model(at => saved[at] == :nothing, at => saved[at] == :drifted)
-      expect run_command(new_run(folder: "fresh{number}")).stdout == result.stdout
-      for name in ["calibrated", "reliability", "fold-1", "fold-2", "fold-3"] {
-        expect read_file("out/{name}.csv") == read_file("fresh{number}/{name}.csv")
-      }
-    }
-  })
 }
 
 fn column_of(folder: Str, at: Int) -> Text { calibrated_rows(folder).map(row => row[at]).join(" ") }
