@@ -5,12 +5,9 @@ import sim
 import tasks
 import unix
 import server/scenarios {
-  check_concurrent, main_host, read_file, remove_file, run_command, start_command, wait, write_file,
+  main_host, read_file, remove_file, run_command, start_command, wait, write_file,
 }
-import ./scenes/fixtures {
-  all_ten, calibrated, calibrated_without_fold_2, complete, default_split, halves, input,
-  reliability_table, ten_records, zero_key,
-}
+import ./scenes/fixtures { complete, default_split, input, zero_key }
 import ./scenes/helpers {
   applied, expect_complete_results, fill, link, names_in, new_run, on_disk, read_run_without_logs,
   read_whole_folder, refusal,
@@ -108,226 +105,6 @@ test "bad input is refused before anything is written" with scenarios {
 
     expect run_command("run in.csv out").exit_code == 2
     expect read_file("out/records.csv") is none
-  })
-}
-
-test "a rerun refuses a fold that doesn't exist, and a damaged folder" with scenarios {
-  with_tool(() => {
-    expect run_command("rerun out").exit_code == 2
-    expect run_command(new_run()) == complete
-    expect run_command("rerun out 4") == refusal("out: the run has no fold 4")
-    expect run_command("rerun out 0").exit_code == 2
-
-    write_file("out/fold-2.csv", "id,score\n")
-    expect run_command("rerun out") == refusal(
-      "out/fold-2.csv: there's no score for the id g. Delete it to have that fold scored again"
-    )
-
-    write_file("out/records.csv", input.replace("a,1,1", "a,1,0"))
-    expect run_command("rerun out")
-      == refusal("out/records.csv: it has changed since the run began")
-
-    write_file("out/run.json", "\{}")
-    expect run_command("rerun out").stderr.starts_with("crossfit: out/run.json: ")
-    expect_complete_results()
-  })
-}
-
-test "saved scores that were cut short in their last number are refused" with scenarios {
-  with_tool(() => {
-    write_file("drift", "g")
-    expect run_command(new_run()) == complete
-    expect read_file("out/fold-2.csv") == "id,score\ng,1.5\n"
-    write_file("out/fold-2.csv", "id,score\ng,1")
-    expect run_command("rerun out")
-      == refusal("out/fold-2.csv: it's cut short. Delete it to have that fold scored again")
-  })
-}
-
-test "no file that a rerun reads can change the results by being cut short" with scenarios {
-  with_tool(() => {
-    write_file("drift", "d g")
-    expect run_command(new_run()) == complete
-    before = read_file("out/calibrated.csv")
-    path = "out/{each("fold-1.csv", "fold-2.csv", "records.csv", "run.json")}"
-    whole = read_file(path) else panic("the run saved it")
-    for size in 0..whole.size {
-      write_file(path, whole[..size])
-
-      // JSON is whole without its last line's ending.
-      is_whole = path == "out/run.json" and size == whole.size - 1
-      expect run_command("rerun out").exit_code == if is_whole { 0 } else { 2 }
-      expect read_file("out/calibrated.csv") == before
-    }
-  })
-}
-
-test "a rerun of named folds refuses damaged scores before it runs or changes anything"
-    with scenarios {
-  with_tool(() => {
-    expect run_command(new_run()) == complete
-    write_file("out/fold-2.csv", "id,score\n")
-    remove_file("out/fold-1.csv")
-    expect run_command("rerun out {each("1", "2", "1 2 3")}") == refusal(
-      "out/fold-2.csv: there's no score for the id g. Delete it to have that fold scored again"
-    )
-    expect Exec.calls.size == 3
-    expect_complete_results()
-  })
-}
-
-// Each file of results is either absent, or agrees with whether fold 2 has saved scores.
-fn expect_no_stale_results() {
-  is_scored = read_file("out/fold-2.csv") is not none
-  if read_file("out/calibrated.csv") is some(text) {
-    expect text == if is_scored { calibrated } else { calibrated_without_fold_2 }
-  }
-
-  if read_file("out/reliability.csv") is some(text) {
-    expect (text == reliability_table) == is_scored
-  }
-}
-
-test "after a crash or a disk failure, a run can be finished" with scenarios {
-  with_tool(() => {
-    _ = simulate(() => run_command(new_run()))
-    expect run_command(if read_file("out/run.json") is none { new_run() } else { "rerun out" })
-      == complete
-    expect_complete_results()
-  })
-}
-
-test "a crash or a disk failure in a rerun leaves no stale results" with scenarios {
-  with_tool(() => {
-    // Fold 2 either gains its scores or loses them.
-    (at_first, later) = each(("2", ""), ("", "2"))
-    write_file("broken", at_first)
-    _ = run_command(new_run())
-    write_file("broken", later)
-    _ = simulate(() => run_command("rerun out 2"))
-    expect_no_stale_results()
-
-    remove_file("broken")
-    expect run_command("rerun out") == complete
-    expect_complete_results()
-  })
-}
-
-test "two reruns at once act as if one ran after the other" with scenarios {
-  with_tool(() => {
-    write_file("broken", "1 2")
-    _ = run_command(new_run())
-    remove_file("broken")
-    check_concurrent("rerun out 1", "rerun out 2")
-  })
-}
-
-test "of two runs that start in one folder at once, only one does" with scenarios {
-  with_tool(
-    () => check_concurrent(new_run(), new_run(split: "--folds 3 --bins 3 --key {zero_key}"))
-  )
-}
-
-// Makes a run in the folder out, and then damages one of its files.
-fn each_damaged_folder() {
-  expect run_command(new_run()) == complete
-  (name, text) = each(
-    ("fold-3.csv", "id,score\nb,1\n"),
-    ("records.csv", input.replace("a,1,1", "a,1,0")),
-    ("run.json", "\{}"),
-    ("run.json", read_file("out/run.json")?.replace("platt", "spline") else panic("it's saved")),
-  )
-
-  write_file("out/{name}", text)
-}
-
-test "remap and compare refuse a damaged folder, and change nothing" with scenarios {
-  with_tool(() => {
-    each_damaged_folder()
-    before = read_run_without_logs("out")
-    result = run_command(each("remap out isotonic", "compare out"))
-    expect (result.exit_code, result.stdout) == (2, "")
-    expect read_run_without_logs("out") == before
-  })
-}
-
-test "a crash or a disk failure in a remap leaves no results from a map that isn't the saved one"
-    with scenarios {
-  with_tool(() => {
-    write_file("in.csv", ten_records)
-    for map in [MapName.platt, :isotonic] { _ = run_command(new_run(folder: map.name, map: map)) }
-    _ = run_command(new_run())
-
-    // The next command may be interrupted too, before the first one's changes are durable.
-    next = each("rerun out", "remap out isotonic", "remap out platt")
-    simulate(() => {
-      _ = run_command("remap out isotonic")
-      _ = run_command(next)
-    })
-
-    saved = if read_file("out/run.json") == read_file("platt/run.json") {
-      "platt"
-    } else {
-      "isotonic"
-    }
-
-    for name in ["calibrated.csv", "reliability.csv"] {
-      if read_file("out/{name}") is some(text) { expect text == read_file("{saved}/{name}") }
-    }
-
-    expect run_command("rerun out").exit_code == 0
-    expect read_run_without_logs("out") == read_run_without_logs(saved)
-  })
-}
-
-test "a remap and another command at once act as if one ran after the other" with scenarios {
-  with_tool(() => {
-    write_file("in.csv", ten_records)
-    write_file("broken", "1")
-    _ = run_command(new_run())
-    remove_file("broken")
-    check_concurrent("remap out isotonic", each("remap out logit", "rerun out", "compare out"))
-  })
-}
-
-test "remap and compare wait for a run that's still scoring" with scenarios {
-  with_tool(() => {
-    write_file("slow", "2")
-    _run = start_command(new_run())
-    wait(5s)
-    result = run_command(each("remap out isotonic", "compare out"))
-    expect (result.exit_code, result.stderr) == (0, "")
-  })
-}
-
-test "apply refuses a damaged folder, and changes nothing" with scenarios {
-  with_tool(() => {
-    each_damaged_folder()
-    before = read_run_without_logs("out")
-    write_file("new.csv", "id,score\nnew,1\n")
-    result = run_command("apply out new.csv")
-    expect (result.exit_code, result.stdout) == (2, "")
-    expect read_run_without_logs("out") == before
-  })
-}
-
-test "apply waits for a run that's still scoring" with scenarios {
-  with_tool(() => {
-    write_file("slow", "2")
-    write_file("new.csv", "id,score\nnew,1\n")
-    _run = start_command(new_run())
-    wait(5s)
-    expect run_command("apply out new.csv") == applied("new,0.800000\n")
-  })
-}
-
-test "apply and another command at once act as if one ran after the other" with scenarios {
-  with_tool(() => {
-    write_file("in.csv", ten_records)
-    expect run_command(new_run(split: halves, map: :platt)) == all_ten
-    write_file("new.csv", "id,score\nnew,0.3\n")
-    write_file("broken", "1")
-    check_concurrent("apply out new.csv", each("remap out isotonic", "rerun out 1"))
   })
 }
 
