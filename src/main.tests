@@ -10,7 +10,7 @@ with scenarios
 
 // A scoring command whose score is the column x. If the file "broken" names its fold, it prints
 // every score and then fails. The records that the file "drift" names score half a point more.
-// It takes 10 s if the file "slow" names its fold.
+// It takes 10 s if the file "slow" names its fold, and scores one id too many if "extra" does.
 fn model(_name: Str) -> u8 {
   fold = Env.get("CROSSFIT_FOLD") else panic("the runner names the fold")
   batch = (io.read_stdin() catch _ { return 9 }).utf8_lossy()
@@ -20,7 +20,9 @@ fn model(_name: Str) -> u8 {
   rows = batch.trim_prefix("id,x\n")
     .lines()
     .map(line => if drift.words().has(line.cut(',').0) { "{line}.5\n" } else { "{line}\n" })
-  io.write_stdout("id,score\n{rows.join("")}") catch _ { return 9 }
+  extra = io.read_text("extra") catch _ { "" }
+  stranger = if extra.contains("{fold}") { "stranger,1\n" } else { "" }
+  io.write_stdout("id,score\n{rows.join("")}{stranger}") catch _ { return 9 }
   broken = io.read_text("broken") catch _ { "" }
   if broken.contains("{fold}") { 3 } else { 0 }
 }

@@ -3,7 +3,9 @@ import exec
 import server/scenarios { CommandResult, remove_file, run_command, write_file }
 import /src/main { with_tool }
 import /src/maps { MapName }
-import ./fixtures { all_ten, complete, counting_key, halves, ten_records, twelve_records, zero_key }
+import ./fixtures {
+  all_ten, all_twelve, complete, halves, other_thirds, ten_records, twelve_records, zero_key,
+}
 import ./helpers { applied, new_run, read_run_without_logs, refusal, write_old_folder }
 
 with scenarios
@@ -11,8 +13,7 @@ with scenarios
 test "apply prints a probability for each row, and runs and changes nothing" {
   with_tool(() => {
     write_file("in.csv", twelve_records)
-    expect run_command(new_run(split: "--folds 3 --key {counting_key}"))
-      == CommandResult { stdout: "calibrated 12 of 12 records\n" }
+    expect run_command(new_run(split: other_thirds)) == all_twelve
     before = read_run_without_logs("out")
 
     write_file(

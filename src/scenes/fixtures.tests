@@ -2,12 +2,13 @@
 import server/scenarios { CommandResult }
 
 pub const zero_key = "00000000000000000000000000000000"
-pub const counting_key = "000102030405060708090a0b0c0d0e0f"
+const counting_key = "000102030405060708090a0b0c0d0e0f"
 
-// How a run splits its records. In thirds, a and d are in fold 1, g is in fold 2, and b and c are
-// in fold 3.
+// The ways that a run splits its records. With `thirds`, a and d are in fold 1, g is in fold 2, and
+// b and c are in fold 3.
 pub const thirds = "--folds 3 --bins 2 --key {zero_key}"
 pub const halves = "--folds 2 --key {counting_key}"
+pub const other_thirds = "--folds 3 --key {counting_key}"
 pub const default_split = ""  // 5 folds, by a random key
 
 pub const input = "id,x,label\na,1,1\nb,1,1\nc,0,0\nd,0,0\ng,1,1\n"
@@ -64,6 +65,8 @@ pub const all_ten = CommandResult { stdout: "calibrated 10 of 10 records\n" }
 pub const twelve_records =
   "id,x,label\nann,-2.5,0\nbob,0.5,1\ncy,-1,0\ndiego,1.5,1\ned,0.25,0\nflo,3,1\ngus,-0.5,1\n"
     + "hal,0.75,0\nivy,2,1\njo,-3,0\nkit,1,1\nlu,-1.5,0\n"
+
+pub const all_twelve = CommandResult { stdout: "calibrated 12 of 12 records\n" }
 
 pub const two_out_of_range =
   "id,x,label\na,0.2,0\nb,0.4,1\nr125,1.25,1\nd,0.1,0\nr050,-0.5,0\nf,0.8,1\n"

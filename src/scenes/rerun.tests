@@ -2,8 +2,11 @@
 import exec
 import server/scenarios { CommandResult, read_file, remove_file, run_command, write_file }
 import /src/main { with_tool }
-import ./fixtures { calibrated_without_fold_2, complete, default_split, input }
-import ./helpers { expect_complete_results, new_run }
+import ./fixtures {
+  all_twelve, calibrated_without_fold_2, complete, default_split, input, other_thirds,
+  twelve_records,
+}
+import ./helpers { applied, expect_complete_results, new_run, refusal }
 
 with scenarios
 
@@ -74,6 +77,34 @@ test "a fold that fails when it's rerun becomes missing" {
     write_file("broken", "2")
     expect run_command("rerun out 2").exit_code == 1
     expect read_file("out/calibrated.csv") == calibrated_without_fold_2
+  })
+}
+
+test "the scores that mend a failed fold are kept, whatever is tried later, and apply uses them" {
+  with_tool(() => {
+    write_file("in.csv", twelve_records)
+    write_file("broken", "2")
+    failed = run_command(new_run(split: other_thirds))
+    expect (failed.exit_code, failed.stdout) == (1, "calibrated 7 of 12 records\n")
+    expect failed.stderr.contains("missing folds: 2")
+    remove_file("broken")
+    expect run_command("rerun out") == all_twelve
+
+    write_file("drift", "kit")
+    expect run_command("rerun out 2") == CommandResult {
+      ..all_twelve,
+      exit_code: 1,
+      stderr: "crossfit: fold 2 gave other scores than before, so the earlier ones were kept\n",
+    }
+
+    expect run_command("rerun out 4") == refusal("out: the run has no fold 4")
+    expect run_command(new_run(split: other_thirds)) == refusal("out: it already holds a run")
+
+    write_file("new.csv", "note,id,note,score\na,kit,b,1\nc,n1,d,1\ne,ed,f,1\n")
+    expect run_command("apply out new.csv") == CommandResult {
+      ..applied("kit,0.663463\nn1,0.672165\ned,0.702329\n"),
+      stderr: "crossfit: the run already has 2 ids of this file, so each is calibrated without its own fold\n",
+    }
   })
 }
 

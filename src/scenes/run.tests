@@ -2,7 +2,10 @@
 import exec
 import server/scenarios { CommandResult, read_file, run_command, write_file }
 import /src/main { with_tool }
-import ./fixtures { calibrated, calibrated_without_fold_2, complete, default_split, input }
+import ./fixtures {
+  calibrated, calibrated_without_fold_2, complete, default_split, input, other_thirds,
+  twelve_records,
+}
 import ./helpers { calibrated_rows, expect_complete_results, new_run, refusal }
 
 with scenarios
@@ -39,6 +42,24 @@ test "nothing is calibrated unless two folds have scores" {
     expect (result.exit_code, result.stdout) == (1, "calibrated 0 of 5 records\n")
     expect read_file("out/calibrated.csv")?.contains(",calibrated") == false
     expect result.stderr.contains("only one fold has scores") == (broken == "1 3")
+  })
+}
+
+test "a fold fails if its command scores an id that isn't in it" {
+  with_tool(() => {
+    write_file("in.csv", twelve_records)
+    write_file("extra", "2 3")
+    expect run_command(new_run(split: other_thirds, options: "--jobs 1")) == CommandResult {
+      exit_code: 1,
+      stdout: "calibrated 0 of 12 records\n",
+      stderr: """
+        crossfit: fold 2 failed: the command's output is invalid: line 7: the id isn't in this fold (log: out/fold-2.log)
+        crossfit: fold 3 failed: the command's output is invalid: line 4: the id isn't in this fold (log: out/fold-3.log)
+        crossfit: only one fold has scores, so there's nothing to fit its map on
+        crossfit: missing folds: 2, 3 (`crossfit rerun` tries them again)
+
+        """,
+    }
   })
 }
 
@@ -83,6 +104,14 @@ test "a record's line in the results doesn't depend on the rest of its fold" (
     after = run_on("after", changed)
     expect after[at][3..] == before[at][3..]
     expect after[at][3] == "{first[at].0}" and after[at][5] == "calibrated"
+  })
+}
+
+test "a run refuses the first bad line of its records" {
+  with_tool(() => {
+    write_file("in.csv", "id,x,label\na,1,1\nb,0,0\na,2,1\nc,3,yes\n")
+    expect run_command(new_run(split: other_thirds))
+      == refusal("in.csv: line 4: an earlier record has the same id")
   })
 }
 
