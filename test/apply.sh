@@ -1,6 +1,7 @@
 #!/bin/sh
 # Has $PROGRAM apply a run of a million records to a million scores, which are true probabilities.
 set -eu
+. "$(dirname "$0")/helpers.sh"
 
 # Prints a million rows, whose ids begin with $1. $2 seeds their scores.
 rows() {
@@ -16,7 +17,7 @@ rows() {
 
 rows r 1 > in.csv
 rows n 2 > new.csv
-"$PROGRAM" run in.csv out --key 000102030405060708090a0b0c0d0e0f --map logit -- cat
+"$PROGRAM" run in.csv out --key $key --map logit -- cat
 cp -R out before
 
 echo "Each row keeps its place, and gets nearly its true probability."

@@ -1,6 +1,7 @@
 #!/bin/sh
 # Runs a million records through the built program, $PROGRAM. Their true probabilities are known.
 set -eu
+. "$(dirname "$0")/helpers.sh"
 
 awk 'BEGIN {
   srand(1)
@@ -17,7 +18,6 @@ if [ "$CROSSFIT_FOLD" = 3 ] && [ -e broken ]; then exit 1; fi
 sed 1s/x/score/
 EOF
 
-key=000102030405060708090a0b0c0d0e0f
 "$PROGRAM" run in.csv clean --key $key -- sh model
 
 echo "Each probability is close to the true one."
@@ -36,9 +36,7 @@ awk -F, 'FNR == 1 { next }
 
 echo "A rerun of a failed fold gives the same bytes as the clean run."
 touch broken
-code=0
-"$PROGRAM" run in.csv mended --key $key -- sh model || code=$?
-[ $code = 1 ]
+expect_exit 1 "$PROGRAM" run in.csv mended --key $key -- sh model
 rm broken
 "$PROGRAM" rerun mended 3
 diff -rq clean mended

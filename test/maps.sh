@@ -1,6 +1,7 @@
 #!/bin/sh
 # Runs a million records through each map of $PROGRAM. Their scores are their true probabilities.
 set -eu
+. "$(dirname "$0")/helpers.sh"
 
 awk 'BEGIN {
   srand(1)
@@ -11,7 +12,6 @@ awk 'BEGIN {
   }
 }' > in.csv
 
-key=000102030405060708090a0b0c0d0e0f
 "$PROGRAM" run in.csv fresh --key $key --map isotonic -- cat
 "$PROGRAM" run in.csv out --key $key -- cat
 "$PROGRAM" compare out > compared.csv

@@ -1,9 +1,10 @@
 #!/bin/sh
 # Renames and removes folders that the built program, $PROGRAM, is using.
 set -eu
+. "$(dirname "$0")/helpers.sh"
 
-awk 'BEGIN { print "id,x,label"; for (i = 0; i < 200; i++) print "r" i "," i "," (i * 37 % 200 < i) }' > in.csv
-options='--key 000102030405060708090a0b0c0d0e0f --jobs 1'
+print_records 200 > in.csv
+options="--key $key --jobs 1"
 
 # Before it scores, the model runs the commands in the file "once", if there is one.
 cat > model <<'EOF'
@@ -31,8 +32,6 @@ diff -r other out
 
 echo "A run whose folder is removed prints nothing, and exits with 2."
 echo 'rm -r gone; cp -R other gone' > once
-code=0
-"$PROGRAM" run in.csv gone $options -- sh model > printed 2> err || code=$?
-[ $code = 2 ]
-[ "$(cat printed err)" = 'crossfit: gone: the run was removed while this command was using it' ]
+expect_exit 2 "$PROGRAM" run in.csv gone $options -- sh model
+[ "$(cat stdout stderr)" = 'crossfit: gone: the run was removed while this command was using it' ]
 diff -r other gone

@@ -1,9 +1,10 @@
 #!/bin/sh
 # Gives the built program, $PROGRAM, its records through pipes, whose modes decide those of the run.
 set -eu
+. "$(dirname "$0")/helpers.sh"
 umask 022
 
-awk 'BEGIN { print "id,x,label"; for (i = 0; i < 20000; i++) print "r" i "," i "," (i * 37 % 20000 < i) }' > in.csv
+print_records 20000 > in.csv
 
 # Checks that each file in the folder $1, apart from the logs, has the permissions $2.
 expect_modes() {

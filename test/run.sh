@@ -1,24 +1,9 @@
 #!/bin/sh
 # Tests the built program, $PROGRAM, with real children. It runs in an empty folder.
 set -eu
+. "$(dirname "$0")/helpers.sh"
 
-# Runs a command, saves what it prints in the files out and err, and checks its exit code.
-expect_exit() {
-  expected_code=$1
-  shift
-  code=0
-  "$@" > out 2> err || code=$?
-  if [ "$code" != "$expected_code" ]; then
-    echo "$*: expected exit code $expected_code, but got $code: $(cat err)"
-    exit 1
-  fi
-}
-
-expect_text() {
-  grep -qF -- "$2" "$1" || { echo "expected '$2' in $1, but got: $(cat "$1")"; exit 1; }
-}
-
-awk 'BEGIN { print "id,x,label"; for (i = 0; i < 200; i++) print "r" i "," i "," (i * 37 % 200 < i) }' > in.csv
+print_records 200 > in.csv
 model='sed 1s/x/score/'
 
 # No child goes on until all five have started, so this only ends if they run at once.
@@ -27,7 +12,7 @@ expect_exit 0 "$PROGRAM" run in.csv whole --timeout 30s -- sh -c "
   until [ \$(ls started-* | wc -l) = 5 ]; do sleep 0.05; done
   echo \"note from \$CROSSFIT_FOLD\" >&2
   $model"
-expect_text out 'calibrated 200 of 200 records'
+expect_text stdout 'calibrated 200 of 200 records'
 expect_text whole/fold-4.log 'note from 4'
 
 # A fold's log holds only its latest attempt, whether that failed or not, and however short it is.
@@ -49,7 +34,7 @@ expect_failed_fold() {
   expect_exit 1 "$PROGRAM" run in.csv failed --timeout 5s -- sh -c "
     $model
     if [ \$CROSSFIT_FOLD = 2 ]; then $1; fi"
-  expect_text err "fold 2 failed: $2"
+  expect_text stderr "fold 2 failed: $2"
   awk -F, 'NR > 1 && ($2 == 2) != ($5 == "" && $6 == "missing") { exit 1 }' failed/calibrated.csv
 }
 
@@ -64,7 +49,7 @@ expect_failed_fold 'echo stranger,1' "the command's output is invalid"
 expect_exit 0 "$PROGRAM" run in.csv helped -- sh -c "$model; sleep 0.2 & true"
 
 expect_exit 1 "$PROGRAM" run in.csv absent -- ./no-such-model
-expect_text err "fold 1 failed: the command wasn't found"
+expect_text stderr "fold 1 failed: the command wasn't found"
 
 # A rerun that can't start the command keeps the saved scores: first because the command isn't
 # there, and then because the fold's log can't be opened.
@@ -75,8 +60,8 @@ echo 'an earlier complaint' > kept/fold-2.log
 cp -R kept before
 mv script elsewhere
 expect_exit 1 "$PROGRAM" rerun kept 2
-expect_text err "the command wasn't found"
-expect_text err 'fold 2 keeps its earlier scores'
+expect_text stderr "the command wasn't found"
+expect_text stderr 'fold 2 keeps its earlier scores'
 diff -r before kept
 mv elsewhere script
 rm kept/fold-2.log
@@ -88,16 +73,16 @@ diff -r -x fold-2.log before kept
 mkdir linked
 ln -s ../in.csv linked/records.csv
 expect_exit 2 "$PROGRAM" run linked/records.csv linked -- touch scored
-[ "$(cat out err)" = "crossfit: linked/records.csv: it's a symbolic link, which isn't followed" ]
+[ "$(cat stdout stderr)" = "crossfit: linked/records.csv: it's a symbolic link, which isn't followed" ]
 [ "$(ls -A linked)" = records.csv ]
 [ ! -e scored ]
 
 # An id can't send escape codes to the terminal.
 printf 'id,label\nred\033[31m,1\ngreen\033[32m,0\n' > colors.csv
 expect_exit 1 "$PROGRAM" run colors.csv colors --folds 2 -- echo id,score
-expect_text err 'no score for the id red'
-if grep -q "$(printf '\033')" err; then echo 'an escape code was printed'; exit 1; fi
+expect_text stderr 'no score for the id red'
+if grep -q "$(printf '\033')" stderr; then echo 'an escape code was printed'; exit 1; fi
 
 # Hundreds of folds don't use up the file descriptors. The sleep keeps every job's slot full.
-awk 'BEGIN { print "id,x,label"; for (i = 0; i < 2000; i++) print i "," i "," (i * 37 % 2000 < i) }' > many.csv
+print_records 2000 > many.csv
 (ulimit -n 256; expect_exit 0 "$PROGRAM" run many.csv many --folds 300 -- sh -c "sleep 0.5; $model")

@@ -1,8 +1,9 @@
 #!/bin/sh
 # Has the built program, $PROGRAM, wait for input from a pipe while other commands use its folder.
 set -eu
+. "$(dirname "$0")/helpers.sh"
 
-awk 'BEGIN { print "id,x,label"; for (i = 0; i < 200; i++) print "r" i "," i "," (i * 37 % 200 < i) }' > in.csv
+print_records 200 > in.csv
 printf 'id,score\nn1,50\nn2,180\n' > new.csv
 "$PROGRAM" run in.csv out -- sed 1s/x/score/
 "$PROGRAM" apply out new.csv > expected
