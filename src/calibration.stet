@@ -1,9 +1,9 @@
 // Calibrates each fold with a map that's fitted on the other folds.
-import ./curve { Probability }
 import ./folds { Fold }
 import ./isotonic
 import ./maps { FittedMap, MapName }
-import ./platt { Sample }
+import ./probabilities { Probability }
+import ./samples { Sample }
 
 // A record as calibration sees it. It has no score if its fold's command hasn't succeeded.
 pub data Row { fold: Fold, is_positive: Bool, score: F64? }

@@ -2,12 +2,7 @@
 must only panic explicitly
 
 import ./logit
-
-pub type Millionths = Decimal(6)
-pub type Probability = Millionths where 0 <= it <= 1
-
-// The number of steps between the probabilities 0 and 1.
-pub const steps = 1_000_000
+import ./probabilities { Millionths, Probability, steps }
 
 // The curve's log-odds are `intercept + slope * axis.position(x)`, where x is the score on `scale`.
 pub data Curve { axis: Axis, intercept: F64, slope: F64, scale: Scale = :raw }

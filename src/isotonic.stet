@@ -1,6 +1,6 @@
 // Fits a staircase to labeled scores by isotonic regression.
-import ./curve { Millionths, Probability }
-import ./platt { Sample }
+import ./probabilities { Millionths, Probability, steps }
+import ./samples { Sample }
 
 // A calibration map. Each stair runs up to the next, and the first also covers all lower scores.
 pub type Staircase { stairs: List<Stair> }
@@ -136,7 +136,7 @@ fn Pool.mean_target(self, all: Pool) -> Probability {
   high_divisor = i128(all.positives) + 2
   low_divisor = i128(all.size - all.positives) + 2
   total = (high_divisor - 1) * low_divisor * @positives + high_divisor * (@size - @positives)
-  units = total.mul_div(curve.steps, high_divisor * low_divisor * @size, :half_up)
+  units = total.mul_div(steps, high_divisor * low_divisor * @size, :half_up)
     else panic("a pool isn't empty")
   Millionths.units(Int(units))
 }

@@ -1,8 +1,10 @@
 // The calibration maps that a run can choose from.
-import ./curve { Curve, Probability }
+import ./curve { Curve }
 import ./isotonic { Staircase }
 import ./logit
-import ./platt { Sample }
+import ./platt
+import ./probabilities { Probability }
+import ./samples { Sample }
 
 pub type MapName = platt | logit | isotonic
 

@@ -1,10 +1,7 @@
+import ./samples { repeated }
+
 fn fitted(name: MapName, samples: [Sample]) -> FittedMap {
   fit(name, samples) else panic("there are samples")
-}
-
-fn repeated(score: F64, positives: Size, negatives: Size) -> List<Sample> {
-  List.filled(positives, Sample { score, is_positive: true })
-    + List.filled(negatives, Sample { score, is_positive: false })
 }
 
 test "with two distinct scores, every map meets the mean target of each, however close they are" {

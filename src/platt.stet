@@ -1,8 +1,7 @@
 // Fits a logistic curve to labeled scores by Platt's method, with Newton steps.
 import extra/dual { Dual, Elementary }
 import ./curve { Axis, Curve }
-
-pub data Sample { score: F64, is_positive: Bool }
+import ./samples { Sample }
 
 // A sample in the fit's own terms: its place on the axis, and the probability to aim for.
 data Point { position: F64, target: F64 }

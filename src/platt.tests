@@ -1,9 +1,6 @@
-fn fitted(samples: [Sample]) -> Curve { fit(samples) else panic("there are samples") }
+import ./samples { repeated }
 
-fn repeated(score: F64, positives: Size, negatives: Size) -> List<Sample> {
-  List.filled(positives, Sample { score, is_positive: true })
-    + List.filled(negatives, Sample { score, is_positive: false })
-}
+fn fitted(samples: [Sample]) -> Curve { fit(samples) else panic("there are samples") }
 
 expect fit([]) is none
 

@@ -1,10 +1,10 @@
 // Calibrates new scores with a map that's fitted on a run's saved scores and labels.
 import csv
 import ./calibration
-import ./curve { Probability }
 import ./folds { Fold }
 import ./maps { FittedMap, MapName }
 import ./new_scores { NewScore }
+import ./probabilities { Probability }
 import ./records { Record }
 import ./results
 import ./scores { Scores }

@@ -1,4 +1,4 @@
-import ./platt { Sample }
+import ./samples { Sample }
 
 // A run in which every fold has scores. Its records are named r0, r1 and so on.
 data Run { records: List<Record>, scored: Map<Fold, Scores> }

@@ -1,7 +1,7 @@
 // The reliability table, which compares calibrated probabilities with what happened.
 import csv
 import ./calibration { Outcome, Row }
-import ./curve { Millionths, Probability, steps }
+import ./probabilities { Millionths, Probability, steps }
 
 // A bin can't be narrower than the step between two probabilities.
 pub type BinCount = Int where 1 <= it <= steps
