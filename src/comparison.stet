@@ -6,10 +6,12 @@ import ./records { Record }
 import ./results
 import ./scores { Scores }
 
-// `counted` is the number of records that each line measures.
-pub data Comparison { counted: Int, lines: List<Line> }
+// `counted` is the number of records that each candidate is measured on.
+pub data Comparison { counted: Int, candidates: List<Candidate> }
 
-pub data Line { name: Text, measures: Measures? }
+// A map, or the raw scores.
+pub data Candidate { name: Text, measures: Measures? }
+
 pub data Measures { log_loss: F64, brier: F64 }
 
 data Forecast { probability: F64, is_positive: Bool }
@@ -27,11 +29,11 @@ pub fn compare(records: [Record], scored: Map<Fold, Scores>) -> Comparison uses 
   logit = if is_in_range { measure_map(rows, :logit) } else { none }
   Comparison {
     counted: platt.calibrated_count(),
-    lines: [
-      Line { name: "raw", measures: raw },
-      Line { name: "platt", measures: measure(forecasts(rows, platt.outcomes)) },
-      Line { name: "logit", measures: logit },
-      Line { name: "isotonic", measures: measure_map(rows, :isotonic) },
+    candidates: [
+      Candidate { name: "raw", measures: raw },
+      Candidate { name: "platt", measures: measure(forecasts(rows, platt.outcomes)) },
+      Candidate { name: "logit", measures: logit },
+      Candidate { name: "isotonic", measures: measure_map(rows, :isotonic) },
     ],
   }
 }
@@ -80,13 +82,13 @@ fn measure(all: [Forecast]) -> Measures? {
 
 pub fn Comparison.to_csv(self) -> Text {
   var out = "map,records,log_loss,brier\n"
-  for line in @lines {
-    cells = match line.measures {
+  for candidate in @candidates {
+    cells = match candidate.measures {
       some(found) => "{found.log_loss.to_fixed(6)},{found.brier.to_fixed(6)}"
       none => ","
     }
 
-    out.add("{line.name},{@counted},{cells}\n")
+    out.add("{candidate.name},{@counted},{cells}\n")
   }
 
   out

@@ -73,7 +73,7 @@ fn edge(index: Int, count: BinCount) -> Millionths {
   Millionths.units((index * steps).ceil_div(count))
 }
 
-data Line {
+data PrintedBin {
   from: Millionths,
   to: Millionths,
   records: Int,
@@ -82,16 +82,16 @@ data Line {
   observed_rate: Millionths?,
 }
 
-Line is csv.Csv
+PrintedBin is csv.Csv
 
 pub fn to_csv(bins: [Bin]) -> Text {
   require 1 <= bins.size <= steps
 
   var out = csv.Writer.for_programs(',', line_ending: :lf)
-  out.write_header<Line>()
+  out.write_header<PrintedBin>()
   for index, bin in bins {
     is_empty = bin.records == 0
-    out.write_record(Line {
+    out.write_record(PrintedBin {
       from: edge(index, bins.size),
       to: edge(index + 1, bins.size),
       records: bin.records,
