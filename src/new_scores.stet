@@ -1,5 +1,6 @@
 // Reads a file of scores that were made after a run, and have no labels.
 import csv
+import ./csv_format { find_column, parse_score }
 
 pub data NewScore { id: Text, score: F64 }
 
@@ -32,8 +33,8 @@ fn read_rows(text: Str) -> List<NewScore> {
   var reader = csv.reader(text, ',')
   if not reader.next() { fail InvalidNewScores.no_header }
   width = reader.row.size
-  id_column = column(reader.row, "id")
-  score_column = column(reader.row, "score")
+  id_column = find_column(reader.row, "id") else fail InvalidNewScores.no_header
+  score_column = find_column(reader.row, "score") else fail InvalidNewScores.no_header
 
   var rows = List<NewScore>(), seen = Set<Text>()
   while reader.next() {
@@ -45,15 +46,9 @@ fn read_rows(text: Str) -> List<NewScore> {
     if seen.has(id) { fail InvalidNewScores.repeated_id(line) }
     seen.add(id)
 
-    score = reader.row[score_column].trim().to_float() else fail InvalidNewScores.bad_score(line)
+    score = parse_score(reader.row[score_column]) else fail InvalidNewScores.bad_score(line)
     rows.push(NewScore { id, score })
   }
 
   rows
-}
-
-fn column(names: [Text], name: Str) -> Int {
-  at = names.find_where(each => each == name) else fail InvalidNewScores.no_header
-  if names[at + 1..].any(each => each == name) { fail InvalidNewScores.no_header }
-  at
 }

@@ -1,6 +1,6 @@
 // Calibrates new scores with a map that's fitted on a run's saved scores and labels.
-import csv
 import ./calibration
+import ./csv_format
 import ./folds { Fold }
 import ./maps { FittedMap, MapName }
 import ./new_scores { NewScore }
@@ -87,7 +87,7 @@ fn folds_by_id(records: [Record]) -> Map<Text, Fold> {
 }
 
 pub fn Predictions.to_csv(self, given: [NewScore]) -> Text {
-  var out = csv.Writer.for_programs(',', line_ending: :lf)
+  var out = csv_format.new_writer()
   out.write_row(["id", "probability"])
   for at, new in given { out.write_row([new.id, "{@probabilities[at]}"]) }
   out.take_text()

@@ -1,5 +1,6 @@
 // Reads the analyst's records, and splits them into folds.
 import csv
+import ./csv_format { find_column }
 import ./folds { Fold, Split }
 
 pub data Record { id: Text, fold: Fold, is_positive: Bool }
@@ -84,8 +85,8 @@ fn read_rows(text: Str, split: Split) -> Dataset {
   }
 
   var reader = csv.named_reader(text, ',')
-  id_column = column(reader.names, "id")
-  label_column = column(reader.names, "label")
+  id_column = find_column(reader.names, "id") else fail InvalidRecords.no_column("id")
+  label_column = find_column(reader.names, "label") else fail InvalidRecords.no_column("label")
   header = line_without(reader.names, label_column)
 
   var records = List<Record>(), seen = Set<Text>(), batches = Map<Fold, Batch>()
@@ -128,10 +129,6 @@ fn read_rows(text: Str, split: Split) -> Dataset {
   Dataset { records, batches: in_order }
 }
 
-fn column(names: [Text], name: Str) -> Int {
-  names.find_where(each => each == name) else fail InvalidRecords.no_column(name)
-}
-
 table parse_label(cell: Str) -> Bool? {
   "0"  => false
   "1"  => true
@@ -140,7 +137,7 @@ table parse_label(cell: Str) -> Bool? {
 
 // Returns a line of CSV with all of these cells but one.
 fn line_without(cells: [Text], hidden_column: Int) -> Text {
-  var line = csv.Writer.for_programs(',', line_ending: :lf)
+  var line = csv_format.new_writer()
   for at, cell in cells {
     if at != hidden_column { line.write_cell(cell) }
   }

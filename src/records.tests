@@ -78,6 +78,7 @@ fn refusal(text: Str) -> Text {
 test "invalid records are refused, with the line" {
   expect refusal("") == "there's no column named id"
   expect refusal("id,outcome\na,1\nb,0\n") == "there's no column named label"
+  expect refusal("id,label,id\na,1,a\nb,0,b\n") == "two columns have the same name, on line 1"
   expect refusal("id,label\na,1\n,0\n") == "line 3: the id is empty"
   expect refusal("id,label\na,1\na,0\n") == "line 3: an earlier record has the same id"
   expect refusal("id,label\na,{each("", "2", "yes", " 1")}\n")

@@ -1,6 +1,7 @@
 // The reliability table, which compares calibrated probabilities with what happened.
 import csv
 import ./calibration { Outcome, Row }
+import ./csv_format
 import ./probabilities { Millionths, Probability, steps }
 
 // A bin can't be narrower than the step between two probabilities.
@@ -87,7 +88,7 @@ PrintedBin is csv.Csv
 pub fn to_csv(bins: [Bin]) -> Text {
   require 1 <= bins.size <= steps
 
-  var out = csv.Writer.for_programs(',', line_ending: :lf)
+  var out = csv_format.new_writer()
   out.write_header<PrintedBin>()
   for index, bin in bins {
     is_empty = bin.records == 0

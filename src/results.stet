@@ -1,6 +1,6 @@
 // Works out a run's results from its records and the scores that it has so far.
-import csv
 import ./calibration { Outcome, Row }
+import ./csv_format
 import ./folds { Fold }
 import ./maps { MapName }
 import ./records { Record }
@@ -95,7 +95,7 @@ pub fn Results.calibrated_count(self) -> Int {
 }
 
 pub fn Results.to_csv(self, records: [Record]) -> Text {
-  var out = csv.Writer.for_programs(',', line_ending: :lf)
+  var out = csv_format.new_writer()
   out.write_row(["id", "fold", "label", "score", "probability", "status"])
   for at, record in records {
     label = if record.is_positive { "1" } else { "0" }

@@ -1,5 +1,6 @@
 // One fold's raw scores, as the scoring command prints them and as they're saved.
 import csv
+import ./csv_format { find_column, parse_score }
 
 // A finite score for each id.
 pub type Scores = Map<Text, F64>
@@ -58,8 +59,8 @@ pub fn parse_saved(bytes: [u8], ids: [Text]) -> Scores {
 
 fn read_rows(text: Str, ids: Set<Text>) -> Scores {
   var reader = csv.named_reader(text, ',')
-  id_column = reader.names.find("id") else fail InvalidScores.no_header
-  score_column = reader.names.find("score") else fail InvalidScores.no_header
+  id_column = find_column(reader.names, "id") else fail InvalidScores.no_header
+  score_column = find_column(reader.names, "score") else fail InvalidScores.no_header
 
   var scores = Scores()
   while reader.next() {
@@ -67,7 +68,7 @@ fn read_rows(text: Str, ids: Set<Text>) -> Scores {
     if not ids.has(id) { fail InvalidScores.unknown_id(reader.line) }
     if scores.has(id) { fail InvalidScores.repeated_id(reader.line) }
     scores[id] =
-      reader.row[score_column].trim().to_float() else fail InvalidScores.bad_score(reader.line)
+      parse_score(reader.row[score_column]) else fail InvalidScores.bad_score(reader.line)
   }
 
   scores
@@ -75,7 +76,7 @@ fn read_rows(text: Str, ids: Set<Text>) -> Scores {
 
 // Lists the scores in the order of `ids`, so the order that the command printed leaves no trace.
 pub fn to_csv(scores: Scores, ids: [Text]) -> Text {
-  var out = csv.Writer.for_programs(',', line_ending: :lf)
+  var out = csv_format.new_writer()
   out.write_row(["id", "score"])
   for id in ids { out.write_row([id, "{scores[id]}"]) }
   out.take_text()

@@ -22,6 +22,7 @@ test "anything but one finite score for each id is refused" {
   expect refusal([0xff]) == "it isn't UTF-8"
   expect refusal(each("", "a,1\nb,2\n", "id,value\n"))
     == "the first line has to name the columns id and score"
+  expect refusal("id,score,score\na,1,1\nb,2,2\n") == "two columns have the same name, on line 1"
   expect refusal("id,score\na,1\n") == "there's no score for the id b"
   expect refusal("id,score\na,1\nb,2\nc,3\n") == "line 4: the id isn't in this fold"
   expect refusal("id,score\na,1\na,1\nb,2\n") == "line 3: the id already has a score"
