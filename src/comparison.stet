@@ -1,6 +1,7 @@
 // Measures how well the raw scores and each map predict the labels.
 import ./calibration { Outcome, Row }
 import ./folds { Fold }
+import ./logit_range
 import ./maps { MapName }
 import ./records { Record }
 import ./results
@@ -22,7 +23,7 @@ const least_probability = 0.000001
 pub fn compare(records: [Record], scored: Map<Fold, Scores>) -> Comparison uses nothing {
   proved require results.are_whole_folds(records, scored)
 
-  is_in_range = results.first_out_of_range(records, scored) is none
+  is_in_range = logit_range.first_out_of_range(records, scored) is none
   platt = results.compute(records, scored, :platt)
   rows = platt.rows
   raw = if is_in_range { measure(raw_forecasts(rows, platt.outcomes)) } else { none }

@@ -1,8 +1,13 @@
 // Reads scores as probabilities, so that a curve can be fitted on their log-odds.
 must only panic explicitly
 
-pub const lowest = 0.000001
-pub const highest = 0.999999
+// The range of `logit` is from 0 to 1, since a score beyond that isn't a probability. The checks in
+// logit_range.stet refuse one.
+pub fn is_out_of_range(score: F64) -> Bool { score < 0.0 or score > 1.0 }
+
+// Within that range, a score is held between these limits, so that its log-odds are finite.
+pub const lower_hold_limit = 0.000001
+pub const upper_hold_limit = 0.999999
 
 // How far, as a share of its size, rounding can move a score that's worked out from its log-odds.
 // The real error is under 1e-14.
@@ -13,10 +18,10 @@ const halvings = 12
 
 pub fn log_odds(score: F64) -> F64 { plain_log_odds(held(score)) }
 
-fn held(score: F64) -> F64 { score.clamp(lowest, highest) }
+fn held(score: F64) -> F64 { score.clamp(lower_hold_limit, upper_hold_limit) }
 
 // Whether the score is beyond a limit, and so counts as that limit.
-pub fn is_held(score: F64) -> Bool { score < lowest or score > highest }
+pub fn is_held(score: F64) -> Bool { score < lower_hold_limit or score > upper_hold_limit }
 
 fn plain_log_odds(score: F64) -> F64 { (score / (1.0 - score)).ln() }
 

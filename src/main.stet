@@ -4,6 +4,7 @@ import exec
 import io
 import system
 import ./folds { Fold, FoldCount, HashKey }
+import ./logit_range { OutOfRange }
 import ./maps { MapName }
 import ./privacy { Privacy }
 import ./records { Batch }
@@ -204,6 +205,7 @@ fn main() -> u8 {
     message = match e {
       io.Error(cause) => "{cause.unquoted()}"
       Unusable(cause) => "{cause}"
+      OutOfRange(cause) => "{cause}"
     }
 
     return io.report(2, "crossfit: {system.unquoted_line(message)}")

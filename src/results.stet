@@ -74,22 +74,6 @@ fn row_of(record: Record, scored: Map<Fold, Scores>) -> Row {
   Row { fold: record.fold, is_positive: record.is_positive, score }
 }
 
-pub spec fn is_out_of_range(record: Record, scored: Map<Fold, Scores>) -> Bool {
-  score_of(record, scored) is some(score) and (score < 0.0 or 1.0 < score)
-}
-
-// Returns the id of the first record whose saved score is below 0 or above 1.
-pub fn first_out_of_range(records: [Record], scored: Map<Fold, Scores>) -> Text? {
-  claim match records.find_where(record => is_out_of_range(record, scored)) {
-    some(at) => result == records[at].id
-    none => result is none
-  }
-
-  records.first_where(
-    record => row_of(record, scored).score is some(raw) and (raw < 0.0 or raw > 1.0)
-  )?.id
-}
-
 pub fn Results.calibrated_count(self) -> Int {
   @outcomes.count(outcome => outcome is :calibrated(_))
 }

@@ -5,6 +5,7 @@ import system
 import ./comparison
 import ./folds { Fold }
 import ./logit
+import ./logit_range
 import ./maps { MapName }
 import ./new_scores { InvalidNewScores, NewScore }
 import ./predictions
@@ -44,7 +45,9 @@ pub fn score_and_calibrate(folder: RunFolder, batches: [Batch], using: Scorer) -
 pub fn remap(edit folder: RunFolder, map: MapName) -> Bool {
   // Nothing changes until every fold's scores have been read, and found to suit the new map.
   claim before RunFolder.save_map(_, saving) {
-    saving == map and last read_all_scores returned scored and is_usable(map, old folder, scored)
+    saving == map
+      and last read_all_scores returned scored
+      and logit_range.allows_saved_scores(map, old folder.dataset.records, scored)
   }
 
   // The results are written for the new map, once it's saved.
@@ -56,7 +59,7 @@ pub fn remap(edit folder: RunFolder, map: MapName) -> Bool {
   claim never uses files except [files.read, RunFolder.save_map, write_results]
   claim never uses programs
 
-  check_usable(map, folder, read_all_scores(folder))
+  logit_range.check_saved_scores(map, folder.dataset.records, read_all_scores(folder))
   folder.save_map(map)
   write_results(folder)
 }
@@ -91,11 +94,12 @@ pub fn apply(folder: RunFolder, file_name: Str, received: Received) -> Text {
       and identical(given, rows)
   }
 
-  // Nothing is calibrated while a record has no score, or with a map that can't be used.
+  // Nothing is calibrated while a record has no score, or by `logit` from a score that's out of its
+  // range.
   claim before predictions.compute(all, scored, map, given) {
     all.all(record => results.score_of(record, scored) is not none)
-      and is_usable(map, folder, scored)
-      and suits_new_scores(map, given)
+      and logit_range.allows_saved_scores(map, folder.dataset.records, scored)
+      and logit_range.allows_new_scores(map, given)
   }
 
   claim if succeeds {
@@ -116,8 +120,8 @@ pub fn apply(folder: RunFolder, file_name: Str, received: Received) -> Text {
     :invalid(problem) => fail Unusable { name: file_name, reason: "{problem}" }
   }
 
-  check_usable(folder.run.map, folder, scored)
-  check_new_scores(folder.run.map, given)
+  logit_range.check_saved_scores(folder.run.map, folder.dataset.records, scored)
+  logit_range.check_new_scores(folder.run.map, given)
 
   found = predictions.compute(folder.dataset.records, scored, folder.run.map, given) catch problem {
     fail Unusable {
@@ -222,8 +226,10 @@ fn write_results(folder: RunFolder) -> Bool {
       and identical(scored, saved)
   }
 
-  // Nothing is calibrated with a map that can't be used.
-  claim before results.compute(_, scored, map) { is_usable(map, folder, scored) }
+  // Nothing is calibrated by `logit` from a score that's out of its range.
+  claim before results.compute(_, scored, map) {
+    logit_range.allows_saved_scores(map, folder.dataset.records, scored)
+  }
 
   // Both files are made from that one calculation.
   claim before RunFolder.save_results(_, calibrated_csv, reliability_csv) {
@@ -243,7 +249,7 @@ fn write_results(folder: RunFolder) -> Bool {
   }
 
   scored = read_all_scores(folder)
-  check_usable(folder.run.map, folder, scored) catch problem {
+  logit_range.check_saved_scores(folder.run.map, folder.dataset.records, scored) catch problem {
     folder.remove_results()  // There may be some, if the scores were edited by hand.
     fail problem
   }
@@ -273,37 +279,6 @@ fn describe_missing(folder: RunFolder, scored: Map<Fold, Scores>) -> Text? {
   missing = folder.dataset.batches.map(batch => batch.fold).filter(fold => not scored.has(fold))
   if missing.is_empty() { return none }
   "missing folds: {missing.map(fold => "{fold}").join(", ")} (`crossfit rerun` tries them again)"
-}
-
-spec fn is_usable(map: MapName, folder: RunFolder, scored: Map<Fold, Scores>) -> Bool {
-  map != :logit or not folder.dataset.records.any(record => results.is_out_of_range(record, scored))
-}
-
-fn check_usable(map: MapName, folder: RunFolder, scored: Map<Fold, Scores>) {
-  claim succeeds == is_usable(map, folder, scored)
-
-  if map is :logit and results.first_out_of_range(folder.dataset.records, scored) is some(id) {
-    fail out_of_range(id)
-  }
-}
-
-spec fn suits_new_scores(map: MapName, given: [NewScore]) -> Bool {
-  map != :logit or not given.any(new => new.score < 0.0 or 1.0 < new.score)
-}
-
-fn check_new_scores(map: MapName, given: [NewScore]) {
-  claim succeeds == suits_new_scores(map, given)
-
-  if map is :logit and given.first_where(new => new.score < 0.0 or new.score > 1.0) is some(new) {
-    fail out_of_range(new.id)
-  }
-}
-
-fn out_of_range(id: Str) -> Unusable {
-  Unusable {
-    name: "logit",
-    reason: "the score for the id {id} isn't between 0 and 1 (`crossfit remap` changes the map)",
-  }
 }
 
 fn read_all_scores(folder: RunFolder) -> Map<Fold, Scores> {
@@ -348,7 +323,7 @@ fn warn_if_mostly_held(map: MapName, scored: Map<Fold, Scores>) -> Bool {
   }
 
   if held <= total / 2 { return false }
-  limits = "{logit.lowest.to_fixed(6)} or {logit.highest.to_fixed(6)}"
+  limits = "{logit.lower_hold_limit.to_fixed(6)} or {logit.upper_hold_limit.to_fixed(6)}"
   advice = "try `crossfit remap` with isotonic"
   warn("{held} of {total} scores are held at {limits}, so logit can't tell them apart ({advice})")
   true
