@@ -10,7 +10,7 @@ import ./privacy { Privacy }
 import ./records { Batch }
 import ./reliability { BinCount }
 import ./run_folder { RunFile, RunFolder, Unusable }
-import ./runner
+import ./runner { Unfinished }
 import ./scorer { CommandLine, JobCount, Scorer }
 
 // Scores, the map and the results change only through the functions whose claims say when they may.
@@ -206,6 +206,7 @@ fn main() -> u8 {
       io.Error(cause) => "{cause.unquoted()}"
       Unusable(cause) => "{cause}"
       OutOfRange(cause) => "{cause}"
+      Unfinished(cause) => "{cause}"
     }
 
     return io.report(2, "crossfit: {system.unquoted_line(message)}")

@@ -1,10 +1,7 @@
 // The commands' work on a run: scoring its folds, changing its map, comparing the maps, and
 // applying its map to new scores.
 import io
-import system
 import ./comparison
-import ./folds { Fold }
-import ./logit
 import ./logit_range
 import ./maps { MapName }
 import ./new_scores { InvalidNewScores, NewScore }
@@ -13,8 +10,9 @@ import ./records { Batch }
 import ./reliability
 import ./results
 import ./run_folder { RunFolder, Unusable }
+import ./saved_scores { MissingFolds }
 import ./scorer { Attempt, Scorer }
-import ./scores { Scores }
+import ./warnings { warn }
 
 // Returns true if every record is now calibrated, and no fold keeps scores that weren't reproduced.
 pub fn score_and_calibrate(folder: RunFolder, batches: [Batch], using: Scorer) -> Bool {
@@ -26,7 +24,7 @@ pub fn score_and_calibrate(folder: RunFolder, batches: [Batch], using: Scorer) -
   }
 
   // No scoring is begun in a folder whose saved scores can't be read.
-  claim before score(_, _, _) { read_all_scores returned _ }
+  claim before score(_, _, _) { saved_scores.read_all returned _ }
 
   // The results are written after the last change to the scores.
   claim before record(_, _, _) { write_results never called }
@@ -35,7 +33,7 @@ pub fn score_and_calibrate(folder: RunFolder, batches: [Batch], using: Scorer) -
     result == (score returned true and write_results returned true)
   }
 
-  _ = read_all_scores(folder)  // Finding damage later would waste the children's work.
+  _ = saved_scores.read_all(folder)  // Finding damage later would waste the children's work.
   is_reproduced = score(folder, batches, using)
   is_complete = write_results(folder)
   is_complete and is_reproduced
@@ -46,7 +44,7 @@ pub fn remap(edit folder: RunFolder, map: MapName) -> Bool {
   // Nothing changes until every fold's scores have been read, and found to suit the new map.
   claim before RunFolder.save_map(_, saving) {
     saving == map
-      and last read_all_scores returned scored
+      and last saved_scores.read_all returned scored
       and logit_range.allows_saved_scores(map, old folder.dataset.records, scored)
   }
 
@@ -59,7 +57,7 @@ pub fn remap(edit folder: RunFolder, map: MapName) -> Bool {
   claim never uses files except [files.read, RunFolder.save_map, write_results]
   claim never uses programs
 
-  logit_range.check_saved_scores(map, folder.dataset.records, read_all_scores(folder))
+  logit_range.check_saved_scores(map, folder.dataset.records, saved_scores.read_all(folder))
   folder.save_map(map)
   write_results(folder)
 }
@@ -69,9 +67,16 @@ pub fn compare(folder: RunFolder) -> Bool {
   claim never uses files except [files.read]
   claim never uses programs
 
-  found = comparison.compare(folder.dataset.records, read_all_scores(folder))
+  found = comparison.compare(folder.dataset.records, saved_scores.read_all(folder))
   Console.print(found.to_csv().trim_end())
   found.counted == folder.dataset.records.size
+}
+
+// A run's map can't be applied while any of its folds is missing.
+pub data Unfinished { missing: MissingFolds }
+
+pub Unfinished is Shown {
+  fn text(self) -> Text { "the run isn't finished: {@missing}" }
 }
 
 // What came of reading a file of new scores. Its faults are kept, to be told after the folder's.
@@ -88,7 +93,7 @@ pub fn apply(folder: RunFolder, file_name: Str, received: Received) -> Text {
   claim before predictions.compute(all, scored, map, given) {
     all == folder.dataset.records
       and map == folder.run.map
-      and last read_all_scores returned saved
+      and last saved_scores.read_all returned saved
       and identical(scored, saved)
       and received is :rows(rows)
       and identical(given, rows)
@@ -109,10 +114,8 @@ pub fn apply(folder: RunFolder, file_name: Str, received: Received) -> Text {
   claim never uses files except [files.read]
   claim never uses programs
 
-  scored = read_all_scores(folder)
-  if describe_missing(folder, scored) is some(reason) {
-    fail Unusable { name: "the run isn't finished", reason }
-  }
+  scored = saved_scores.read_all(folder)
+  if saved_scores.find_missing(folder, scored) is some(missing) { fail Unfinished { missing } }
 
   given = match received {
     :rows(rows) => rows
@@ -130,15 +133,7 @@ pub fn apply(folder: RunFolder, file_name: Str, received: Received) -> Text {
     }
   }
 
-  is_mostly_held = warn_if_mostly_held(folder.run.map, scored)
-  if found.is_flat { warn_of_flat_map(none, is_mostly_held) }
-
-  if found.known_ids > 0 {
-    count = found.known_ids.with_noun("id", "ids")
-    warn("the run already has {count} of this file, so each is calibrated without its own fold")
-  }
-
-  for fold in found.flat_folds { warn_of_flat_map(fold, is_mostly_held) }
+  warnings.warn_of_predictions(folder, scored, found)
   found.to_csv(given)
 }
 
@@ -222,7 +217,7 @@ fn write_results(folder: RunFolder) -> Bool {
   claim before results.compute(given, scored, map) {
     given == folder.dataset.records
       and map == folder.run.map
-      and last read_all_scores returned saved
+      and last saved_scores.read_all returned saved
       and identical(scored, saved)
   }
 
@@ -248,7 +243,7 @@ fn write_results(folder: RunFolder) -> Bool {
       and result == found.outcomes.all(outcome => outcome is :calibrated(_))
   }
 
-  scored = read_all_scores(folder)
+  scored = saved_scores.read_all(folder)
   logit_range.check_saved_scores(folder.run.map, folder.dataset.records, scored) catch problem {
     folder.remove_results()  // There may be some, if the scores were edited by hand.
     fail problem
@@ -259,86 +254,7 @@ fn write_results(folder: RunFolder) -> Bool {
   bins = reliability.tally(found.rows, found.outcomes, folder.run.bins)
   folder.save_results(found.to_csv(all), reliability.to_csv(bins))
 
-  is_mostly_held = warn_if_mostly_held(folder.run.map, scored)
-  for fold in found.flat_folds { warn_of_flat_map(fold, is_mostly_held) }
-
-  if scored.size == 1 {
-    warn("only one fold has scores, so there's nothing to fit its map on")
-  }
-
-  if describe_missing(folder, scored) is some(message) { warn(message) }
-
+  warnings.warn_of_results(folder, scored, found)
   Console.print("calibrated {found.calibrated_count()} of {all.size} records")
   found.calibrated_count() == all.size
 }
-
-// Returns none if no fold is missing.
-fn describe_missing(folder: RunFolder, scored: Map<Fold, Scores>) -> Text? {
-  claim (result is none) == folder.dataset.batches.all(batch => scored.has(batch.fold))
-
-  missing = folder.dataset.batches.map(batch => batch.fold).filter(fold => not scored.has(fold))
-  if missing.is_empty() { return none }
-  "missing folds: {missing.map(fold => "{fold}").join(", ")} (`crossfit rerun` tries them again)"
-}
-
-fn read_all_scores(folder: RunFolder) -> Map<Fold, Scores> {
-  claim if succeeds { results.are_whole_folds(folder.dataset.records, result) }
-
-  // Every fold is read, and what it has is filed under its own number.
-  claim before RunFolder.read_scores(_, batch) {
-    folder.dataset.batches.get(RunFolder.read_scores.calls.size) == batch
-  }
-
-  claim if succeeds {
-    RunFolder.read_scores.calls.size == folder.dataset.batches.size
-      and every RunFolder.read_scores(_, batch) returned found {
-        identical(result.get(batch.fold), found)
-      }
-  }
-
-  claim if succeeds { RunFolder.read_scores never failed }
-
-  var scored = Map<Fold, Scores>()
-  for at, batch in folder.dataset.batches {
-    invariant every later in folder.dataset.batches[at..] { not scored.has(later.fold) }
-    invariant every RunFolder.read_scores(_, earlier) returned found {
-      identical(scored.get(earlier.fold), found)
-        and every later in folder.dataset.batches[at..] { later.fold != earlier.fold }
-    }
-
-    if folder.read_scores(batch) is some(found) { scored[batch.fold] = found }
-  }
-
-  scored
-}
-
-// Returns true if the map is `logit`, and it holds more than half of the saved scores at its
-// limits.
-fn warn_if_mostly_held(map: MapName, scored: Map<Fold, Scores>) -> Bool {
-  if map != :logit { return false }
-  var held = 0, total = 0
-  for _, saved in scored {
-    held += saved.count((_, score) => logit.is_held(score))
-    total += saved.size
-  }
-
-  if held <= total / 2 { return false }
-  limits = "{logit.lower_hold_limit.to_fixed(6)} or {logit.upper_hold_limit.to_fixed(6)}"
-  advice = "try `crossfit remap` with isotonic"
-  warn("{held} of {total} scores are held at {limits}, so logit can't tell them apart ({advice})")
-  true
-}
-
-// With no fold, it's the map of all the folds. Scores that are held may well rise with their
-// labels, so they aren't blamed.
-fn warn_of_flat_map(fold: Fold?, is_mostly_held: Bool) {
-  (fact, fitted_on) = match fold {
-    some(number) => ("fold {number} has a flat map", "the other folds' scores")
-    none => ("the map is flat", "the saved scores")
-  }
-
-  warn(if is_mostly_held { fact } else { "{fact}, since {fitted_on} don't rise with their labels" })
-}
-
-// A message may quote an id, so its control characters are escaped.
-fn warn(message: Str) { Log.line("crossfit: {system.unquoted_line(message)}") }
