@@ -9,24 +9,26 @@ import ./maps { MapName }
 import ./privacy { Privacy }
 import ./records { Batch }
 import ./reliability { BinCount }
+import ./result_files
 import ./run_folder { RunFile, RunFolder, Unusable }
 import ./runner { Unfinished }
 import ./scorer { CommandLine, JobCount, Scorer }
+import ./scoring
 
 // Scores, the map and the results change only through the functions whose claims say when they may.
-claim never uses RunFolder.save_scores except [runner.record]
-claim never uses RunFolder.remove_scores except [runner.record]
+claim never uses RunFolder.save_scores except [scoring.settle_fold]
+claim never uses RunFolder.remove_scores except [scoring.settle_fold]
 claim never uses RunFolder.save_map except [runner.remap]
-claim never uses RunFolder.save_results except [runner.write_results]
+claim never uses RunFolder.save_results except [result_files.write]
 
 claim never uses RunFolder.remove_results except [
   RunFolder.save_scores,
   RunFolder.remove_scores,
   RunFolder.save_map,
-  runner.write_results,
+  result_files.write,
 ]
 
-claim never uses runner.record except [runner.score_and_calibrate]
+claim never uses scoring.settle_fold except [scoring.score_and_calibrate]
 
 claim never uses files except [
   files.read,
@@ -113,7 +115,7 @@ spec fn has_opened_no_folder() -> Bool {
 // Returns true if all went well, with every record calibrated.
 fn perform(options: Options) -> Bool {
   // Every action scores with the command that's saved in its run, and with the limits it was given.
-  claim before runner.score_and_calibrate(folder, _, using) {
+  claim before scoring.score_and_calibrate(folder, _, using) {
     using.command == folder.run.command
       and using.jobs == options.jobs
       and using.timeout == (options.timeout else forever)
@@ -134,13 +136,15 @@ fn perform(options: Options) -> Bool {
 
   // `apply` does none of the work that runs a program or changes a file.
   claim if options.action is :apply(_, _) {
-    runner.score_and_calibrate never called and runner.remap never called and start_run never called
+    scoring.score_and_calibrate never called
+      and runner.remap never called
+      and start_run never called
   }
 
   match options.action {
     :run(file, path, command, new_run) => {
       folder = start_run(file, path.path(), command, new_run)
-      runner.score_and_calibrate(folder, folder.dataset.batches, options.scorer(command))
+      scoring.score_and_calibrate(folder, folder.dataset.batches, options.scorer(command))
     }
     :rerun(path, named) => {
       folder = run_folder.open(path.path())
@@ -148,7 +152,7 @@ fn perform(options: Options) -> Bool {
         fail Unusable { name: path.text(), reason: "the run has no fold {fold}" }
       }
 
-      runner.score_and_calibrate(
+      scoring.score_and_calibrate(
         folder,
         batches_to_rerun(folder, named),
         options.scorer(folder.run.command),
