@@ -3,6 +3,9 @@ import cli
 import exec
 import io
 import system
+import ./commands/apply { Unfinished }
+import ./commands/compare
+import ./commands/remap
 import ./folds { Fold, FoldCount, HashKey }
 import ./logit_range { OutOfRange }
 import ./maps { MapName }
@@ -11,14 +14,13 @@ import ./records { Batch }
 import ./reliability { BinCount }
 import ./result_files
 import ./run_folder { RunFile, RunFolder, Unusable }
-import ./runner { Unfinished }
 import ./scorer { CommandLine, JobCount, Scorer }
 import ./scoring
 
 // Scores, the map and the results change only through the functions whose claims say when they may.
 claim never uses RunFolder.save_scores except [scoring.settle_fold]
 claim never uses RunFolder.remove_scores except [scoring.settle_fold]
-claim never uses RunFolder.save_map except [runner.remap]
+claim never uses RunFolder.save_map except [remap.switch_map]
 claim never uses RunFolder.save_results except [result_files.write]
 
 claim never uses RunFolder.remove_results except [
@@ -52,7 +54,7 @@ claim never uses io.Folder.save_new except [run_folder.create]
 // path only to open its folder, and reaches every file of the run through that open folder.
 claim never uses files except [
   read_records,
-  runner.read_new_scores,
+  apply.read_input,
   run_folder.refuse_linked_records,
   run_folder.find_records,
   io.Folder.open_or_create,
@@ -127,17 +129,12 @@ fn perform(options: Options) -> Bool {
 
   // Input may be slow to come, so it's read before any folder is locked.
   claim before read_records(_) { io.Folder.lock never called }
-  claim before runner.read_new_scores(_) { io.Folder.lock never called }
-
-  // What's applied is what was read.
-  claim before runner.apply(_, _, given) {
-    last runner.read_new_scores returned received and identical(given, received)
-  }
+  claim before apply.read_input(_) { io.Folder.lock never called }
 
   // `apply` does none of the work that runs a program or changes a file.
   claim if options.action is :apply(_, _) {
     scoring.score_and_calibrate never called
-      and runner.remap never called
+      and remap.switch_map never called
       and start_run never called
   }
 
@@ -158,17 +155,10 @@ fn perform(options: Options) -> Bool {
         options.scorer(folder.run.command),
       )
     }
-    :remap(path, map) => {
-      var folder = run_folder.open(path.path())
-      runner.remap(edit folder, map)
-    }
-    :compare(path) => runner.compare(run_folder.open(path.path()))
+    :remap(path, map) => remap.perform(path.path(), map)
+    :compare(path) => compare.perform(path.path())
     :apply(path, file) => {
-      received = runner.read_new_scores(file.path())
-
-      // The folder is unlocked before the printing, which may wait for a slow reader.
-      output = runner.apply(run_folder.open(path.path()), file.text(), received)
-      Console.print(output.trim_end())
+      apply.perform(path.path(), file)
       true
     }
   }

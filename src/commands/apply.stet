@@ -1,49 +1,13 @@
-// The commands' work on a run: changing its map, comparing the maps, and applying
-// its map to new scores.
+// `crossfit apply` prints a probability for each row of a file of new scores.
+import cli
 import io
-import ./comparison
-import ./logit_range
-import ./maps { MapName }
-import ./new_scores { InvalidNewScores, NewScore }
-import ./predictions
-import ./result_files
-import ./results
-import ./run_folder { RunFolder, Unusable }
-import ./saved_scores { MissingFolds }
-import ./warnings
-
-// Returns true if every record is now calibrated.
-pub fn remap(edit folder: RunFolder, map: MapName) -> Bool {
-  // Nothing changes until every fold's scores have been read, and found to suit the new map.
-  claim before RunFolder.save_map(_, saving) {
-    saving == map
-      and last saved_scores.read_all returned scored
-      and logit_range.allows_saved_scores(map, old folder.dataset.records, scored)
-  }
-
-  // The results are written for the new map, once it's saved.
-  claim before result_files.write(given) { RunFolder.save_map returned _ and given.run.map == map }
-  claim if succeeds {
-    last result_files.write returned is_complete and result == is_complete
-  }
-
-  claim never uses files except [files.read, RunFolder.save_map, result_files.write]
-  claim never uses programs
-
-  logit_range.check_saved_scores(map, folder.dataset.records, saved_scores.read_all(folder))
-  folder.save_map(map)
-  result_files.write(folder)
-}
-
-// Returns true if every record is counted.
-pub fn compare(folder: RunFolder) -> Bool {
-  claim never uses files except [files.read]
-  claim never uses programs
-
-  found = comparison.compare(folder.dataset.records, saved_scores.read_all(folder))
-  Console.print(found.to_csv().trim_end())
-  found.counted == folder.dataset.records.size
-}
+import /src/logit_range
+import /src/new_scores { InvalidNewScores, NewScore }
+import /src/predictions
+import /src/results
+import /src/run_folder { RunFolder, Unusable }
+import /src/saved_scores { MissingFolds }
+import /src/warnings
 
 // A run's map can't be applied while any of its folds is missing.
 pub data Unfinished { missing: MissingFolds }
@@ -52,16 +16,29 @@ pub Unfinished is Shown {
   fn text(self) -> Text { "the run isn't finished: {@missing}" }
 }
 
-// What came of reading a file of new scores. Its faults are kept, to be told after the folder's.
-pub type Received = rows(List<NewScore>) | unreadable(io.Error) | invalid(InvalidNewScores)
+pub fn perform(path: Path, file: cli.File) {
+  // What's calibrated is what was read.
+  claim before calibrate(_, _, given) {
+    last read_input returned received and identical(given, received)
+  }
 
-pub fn read_new_scores(file: Path) -> Received {
+  received = read_input(file.path())
+
+  // The folder is unlocked before the printing, which may wait for a slow reader.
+  output = calibrate(run_folder.open(path), file.text(), received)
+  Console.print(output.trim_end())
+}
+
+// What came of reading a file of new scores. Its faults are kept, to be told after the folder's.
+type Received = rows(List<NewScore>) | unreadable(io.Error) | invalid(InvalidNewScores)
+
+fn read_input(file: Path) -> Received {
   text = io.read_text(file) catch problem { return :unreadable(problem) }
   :rows(new_scores.parse(text) catch problem { return :invalid(problem) })
 }
 
 // Returns CSV with a probability for each score that was received from the file.
-pub fn apply(folder: RunFolder, file_name: Str, received: Received) -> Text {
+fn calibrate(folder: RunFolder, file_name: Str, received: Received) -> Text {
   // The calculation is given the run's records, saved scores and map, and the file's rows.
   claim before predictions.compute(all, scored, map, given) {
     all == folder.dataset.records
