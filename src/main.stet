@@ -6,15 +6,15 @@ import system
 import ./commands/apply { Unfinished }
 import ./commands/compare
 import ./commands/remap
-import ./folds { Fold, FoldCount, HashKey }
+import ./commands/rerun
+import ./commands/run { NewRun }
+import ./folds { Fold }
 import ./logit_range { OutOfRange }
 import ./maps { MapName }
 import ./privacy { Privacy }
-import ./records { Batch }
-import ./reliability { BinCount }
 import ./result_files
-import ./run_folder { RunFile, RunFolder, Unusable }
-import ./scorer { CommandLine, JobCount, Scorer }
+import ./run_folder { RunFolder, Unusable }
+import ./scorer { CommandLine, JobCount, Limits, Scorer }
 import ./scoring
 
 // Scores, the map and the results change only through the functions whose claims say when they may.
@@ -53,7 +53,7 @@ claim never uses io.Folder.save_new except [run_folder.create]
 // A path may lead to another run at any moment. So apart from reading its input, a command gives a
 // path only to open its folder, and reaches every file of the run through that open folder.
 claim never uses files except [
-  read_records,
+  run.read_input,
   apply.read_input,
   run_folder.refuse_linked_records,
   run_folder.find_records,
@@ -96,19 +96,7 @@ type Action =
   // print a probability for each row of a CSV file with the columns id and score
   | apply(folder: cli.File, scores: cli.File)
 
-data NewRun {
-  folds: FoldCount = 5,   // how many folds to make
-  bins: BinCount = 10,    // how many rows the reliability table has
-  map: MapName = :platt,  // how scores become probabilities
-  key: HashKey?,          // the key from another run's run.json, to get the same folds
-}
-
 Options is cli.Cli { jobs as "-j --jobs", action as "COMMAND" }
-NewRun is cli.Cli { map as "--map", key as "--key HEX" }
-
-fn Options.scorer(self, command: CommandLine) -> Scorer {
-  Scorer { command, jobs: @jobs, timeout: @timeout else forever }
-}
 
 spec fn has_opened_no_folder() -> Bool {
   io.Folder.open_or_create never returned _ and io.Folder.open_to_edit never returned _
@@ -119,8 +107,8 @@ fn perform(options: Options) -> Bool {
   // Every action scores with the command that's saved in its run, and with the limits it was given.
   claim before scoring.score_and_calibrate(folder, _, using) {
     using.command == folder.run.command
-      and using.jobs == options.jobs
-      and using.timeout == (options.timeout else forever)
+      and using.limits.jobs == options.jobs
+      and using.limits.timeout == (options.timeout else forever)
   }
 
   // A folder is opened only once, since a second time might find another under its name.
@@ -128,33 +116,20 @@ fn perform(options: Options) -> Bool {
   claim before io.Folder.open_to_edit(_) { has_opened_no_folder() }
 
   // Input may be slow to come, so it's read before any folder is locked.
-  claim before read_records(_) { io.Folder.lock never called }
+  claim before run.read_input(_) { io.Folder.lock never called }
   claim before apply.read_input(_) { io.Folder.lock never called }
 
   // `apply` does none of the work that runs a program or changes a file.
   claim if options.action is :apply(_, _) {
     scoring.score_and_calibrate never called
       and remap.switch_map never called
-      and start_run never called
+      and run.start never called
   }
 
+  limits = Limits { jobs: options.jobs, timeout: options.timeout else forever }
   match options.action {
-    :run(file, path, command, new_run) => {
-      folder = start_run(file, path.path(), command, new_run)
-      scoring.score_and_calibrate(folder, folder.dataset.batches, options.scorer(command))
-    }
-    :rerun(path, named) => {
-      folder = run_folder.open(path.path())
-      if named.first_where(fold => fold > folder.run.folds) is some(fold) {
-        fail Unusable { name: path.text(), reason: "the run has no fold {fold}" }
-      }
-
-      scoring.score_and_calibrate(
-        folder,
-        batches_to_rerun(folder, named),
-        options.scorer(folder.run.command),
-      )
-    }
+    :run(file, path, command, new_run) => run.perform(file, path.path(), command, new_run, limits)
+    :rerun(path, named) => rerun.perform(path, named, limits)
     :remap(path, map) => remap.perform(path.path(), map)
     :compare(path) => compare.perform(path.path())
     :apply(path, file) => {
@@ -162,35 +137,6 @@ fn perform(options: Options) -> Bool {
       true
     }
   }
-}
-
-fn start_run(file: cli.File, path: Path, command: CommandLine, new_run: NewRun) -> RunFolder {
-  run_folder.refuse_linked_records(path)  // This comes first, since `file` may be that very link.
-  (text, records_privacy) = read_records(file.path())
-  run = RunFile {
-    key: new_run.key else HashKey.generate(),
-    folds: new_run.folds,
-    bins: new_run.bins,
-    map: new_run.map,
-    command,
-    records_sha256: run_folder.digest(text),
-  }
-
-  dataset = records.parse(text, run.split()) catch problem {
-    fail Unusable { name: file.text(), reason: "{problem}" }
-  }
-
-  run_folder.create(path, run, text, records_privacy, dataset)
-}
-
-fn read_records(file: Path) -> (Text, Privacy) { privacy.read_records(io.open(file)) }
-
-fn batches_to_rerun(folder: RunFolder, named: [Fold]) -> List<Batch> {
-  folder.dataset.batches.filter(batch => if named.is_empty() {
-    folder.read_scores(batch) is none
-  } else {
-    named.has(batch.fold)
-  })
 }
 
 fn main() -> u8 {

@@ -10,8 +10,9 @@ import ./scores { InvalidScores, Scores }
 pub type CommandLine = List<Text> where it.size > 0, "a scoring command is needed"
 pub type JobCount = Int where it >= 1, "has to be at least 1"
 
-pub data Scorer {
-  command: CommandLine,
+pub data Scorer { command: CommandLine, limits: Limits }
+
+pub data Limits {
   jobs: JobCount,     // how many children may run at once
   timeout: Duration,  // for each child
 }
@@ -58,10 +59,12 @@ pub fn Scorer.run<E>(
   var outputs = List.filled(batches.size, List<u8>())
   var started = 0, ended = 0
   while ended < batches.size {
-    while started < batches.size and started - ended < @jobs {
+    while started < batches.size and started - ended < @limits.jobs {
       batch = batches[started]
       child = @start(batch.fold, new_log)
-      if not running.add(started, child, timeout: @timeout) { panic("each batch starts once") }
+      if not running.add(started, child, timeout: @limits.timeout) {
+        panic("each batch starts once")
+      }
 
       // A child that takes no input has already failed or ended, which its `exited` event will say.
       _ = running.send(started, batch.input)

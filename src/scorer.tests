@@ -16,7 +16,7 @@ fn next_child(delay: Duration, output: Str, code: Int = 0) {
 
 // Returns a line for each attempt, in the order that they ended.
 fn attempts(batches: [Batch], jobs: JobCount = 4) -> List<Text> {
-  scorer = Scorer { command: ["score", "--fast"], jobs, timeout: 1h }
+  scorer = Scorer { command: ["score", "--fast"], limits: Limits { jobs, timeout: 1h } }
   begun = Clock.monotonic()
   var lines = List<Text>()
   scorer.run(
