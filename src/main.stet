@@ -9,9 +9,11 @@ import ./commands/remap
 import ./commands/rerun
 import ./commands/run { NewRun }
 import ./folds { Fold }
+import ./links
 import ./logit_range { OutOfRange }
 import ./maps { MapName }
 import ./privacy { Privacy }
+import ./records_file
 import ./result_files
 import ./run_folder { RunFolder, Unusable }
 import ./scorer { CommandLine, JobCount, Limits, Scorer }
@@ -55,8 +57,8 @@ claim never uses io.Folder.save_new except [run_folder.create]
 claim never uses files except [
   run.read_input,
   apply.read_input,
-  run_folder.refuse_linked_records,
-  run_folder.find_records,
+  links.refuse_linked_records,
+  links.find_records,
   io.Folder.open_or_create,
   io.Folder.open_to_edit,
   io.Folder.lock,
@@ -68,7 +70,7 @@ claim never uses files except [
   io.Folder.save,
   io.Folder.save_new,
   io.Folder.remove,
-  privacy.read_records,
+  records_file.read,
   Privacy.close,
   exec.check_exists,
   exec.start,

@@ -6,11 +6,9 @@ pub type Mode = Int where 0 <= it <= 0o777
 
 pub type Privacy { is_open_to_group: Bool, is_open_to_others: Bool }
 
-// Returns the text of a file of records, and the privacy that its mode asks for.
-pub fn read_records(file: io.File) -> (Text, Privacy) {
-  mode = file_details.metadata_of(file).mode
-  text = file.read_all().into_text() else fail file.error(:not_utf8)
-  (text, Privacy.of_records(mode))
+// Returns the privacy that the mode of an open file of records asks for.
+pub fn Privacy.of_file(file: io.File) -> Privacy {
+  Privacy.of_records(file_details.metadata_of(file).mode)
 }
 
 fn Privacy.of_records(mode: Int) -> Privacy {

@@ -1,13 +1,12 @@
 // The folder that holds a run. The results in it are always worked out from the other files.
-import codec
-import file_details
 import io
 import json { Json }
-import sha256
 import ./folds { Fold, FoldCount, HashKey, Split }
+import ./links
 import ./maps { MapName }
 import ./privacy { Mode, Privacy }
 import ./records { Batch, Dataset }
+import ./records_file { RecordsFile }
 import ./reliability { BinCount }
 import ./scorer { CommandLine }
 import ./scores { Scores }
@@ -28,8 +27,6 @@ pub fn RunFile.split(self) -> Split { Split { key: @key, count: @folds } }
 
 fn RunFile.to_json(self) -> Text { json.pretty(json.encode(self)) + "\n" }
 
-pub fn digest(records_text: Str) -> Text { codec.hex(sha256.sha256(records_text)) }
-
 // Other commands on the same folder wait for as long as this value exists.
 pub type RunFolder {
   folder: io.Folder,  // It stays the same folder, whatever becomes of its name.
@@ -49,7 +46,7 @@ pub Unusable is Shown {
 fn unusable(name: Str, reason: Str) -> Unusable { Unusable { name, reason } }
 
 const run_name = "run.json"
-const records_name = "records.csv"
+const records_name = records_file.copy_name
 const calibrated_name = "calibrated.csv"
 const reliability_name = "reliability.csv"
 
@@ -60,18 +57,11 @@ fn scores_name(fold: Fold) -> Text { "fold-{fold}.csv" }
 
 fn log_name(fold: Fold) -> Text { "fold-{fold}.log" }
 
-// A run keeps its own copy of the records, so it can't start where that name is a link.
-pub fn refuse_linked_records(folder: Path) {
-  path: Path = "{folder}/{records_name}"
-  if file_details.metadata(path, follow: false)?.kind == :link { fail io.error(path, :link) }
-}
-
-// Starts a run in a new or empty folder. `dataset` is what `records_text` holds.
+// Starts a run in a new or empty folder. `dataset` is what `source` holds.
 pub fn create(
   path: Path,
   take run: RunFile,
-  records_text: Str,
-  take records_privacy: Privacy,
+  source: RecordsFile,
   take dataset: Dataset,
 ) -> RunFolder {
   // Nothing is saved until the folder is locked, and then found to hold no run.
@@ -95,15 +85,14 @@ pub fn create(
   if folder.exists(run_name) { fail unusable(folder.name, "it already holds a run") }
 
   // A start that was interrupted may have left these same records, and hidden temporary files.
-  // Reading them fails if they've become a link meanwhile.
   for name in folder.list_names() {
-    is_harmless = name.starts_with(".")
-      or (name == records_name and folder.read(records_name) == records_text.bytes)
+    is_harmless =
+      name.starts_with(".") or (name == records_name and links.holds_records(folder, source))
     if not is_harmless { fail unusable(folder.name, "it isn't empty") }
   }
 
-  created = RunFolder { folder, privacy: records_privacy, run, dataset, _lock: lock }
-  created.save(records_name, records_text)
+  created = RunFolder { folder, privacy: source.privacy, run, dataset, _lock: lock }
+  created.save(records_name, source.text)
   created.folder.save_new(run_name, created.run.to_json(), mode: created.privacy.limit(usual_mode))
   created
 }
@@ -113,31 +102,22 @@ pub fn open(path: Path) -> RunFolder {
   claim never uses programs
 
   folder = io.Folder.open_to_edit(path)
-  copy_name = find_records(folder, path)
+  source_name = links.find_records(folder, path)
   lock = folder.lock()
   run = json.decode_saved<RunFile>(folder.read(run_name)) catch json.Error(problem) {
     fail unusable(folder.name_of(run_name), "{problem}")
   }
 
-  (text, records_privacy) = privacy.read_records(folder.open(copy_name))
-  if digest(text) != run.records_sha256 {
+  source = records_file.read(folder.open(source_name))
+  if source.digest() != run.records_sha256 {
     fail unusable(folder.name_of(records_name), "it has changed since the run began")
   }
 
-  dataset = records.parse(text, run.split()) catch problem {
+  dataset = records.parse(source.text, run.split()) catch problem {
     fail unusable(folder.name_of(records_name), "{problem}")
   }
 
-  RunFolder { folder, privacy: records_privacy, run, dataset, _lock: lock }
-}
-
-// Returns the name of the run's copy of the records. In an older run, records.csv may be a link to
-// another file of the folder. Only that name comes from `path`, and never what's read.
-fn find_records(folder: io.Folder, path: Path) -> Text {
-  if folder.stat(records_name)?.kind != :link { return records_name }
-  file_details.resolve_inside_text(path, records_name, :follow) catch _ {
-    fail folder.error(records_name, :link)
-  }
+  RunFolder { folder, privacy: source.privacy, run, dataset, _lock: lock }
 }
 
 fn RunFolder.save(self, name: Str, text: Str, mode: Mode = usual_mode, durable: Bool = true) {

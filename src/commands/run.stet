@@ -2,9 +2,10 @@
 import cli
 import io
 import /src/folds { FoldCount, HashKey }
+import /src/links
 import /src/maps { MapName }
-import /src/privacy { Privacy }
 import /src/records
+import /src/records_file { RecordsFile }
 import /src/reliability { BinCount }
 import /src/run_folder { RunFile, RunFolder, Unusable }
 import /src/scorer { CommandLine, Limits, Scorer }
@@ -32,22 +33,22 @@ pub fn perform(
 }
 
 fn start(file: cli.File, path: Path, command: CommandLine, new_run: NewRun) -> RunFolder {
-  run_folder.refuse_linked_records(path)  // This comes first, since `file` may be that very link.
-  (text, records_privacy) = read_input(file.path())
+  links.refuse_linked_records(path)  // This comes first, since `file` may be that very link.
+  source = read_input(file.path())
   run = RunFile {
     key: new_run.key else HashKey.generate(),
     folds: new_run.folds,
     bins: new_run.bins,
     map: new_run.map,
     command,
-    records_sha256: run_folder.digest(text),
+    records_sha256: source.digest(),
   }
 
-  dataset = records.parse(text, run.split()) catch problem {
+  dataset = records.parse(source.text, run.split()) catch problem {
     fail Unusable { name: file.text(), reason: "{problem}" }
   }
 
-  run_folder.create(path, run, text, records_privacy, dataset)
+  run_folder.create(path, run, source, dataset)
 }
 
-fn read_input(file: Path) -> (Text, Privacy) { privacy.read_records(io.open(file)) }
+fn read_input(file: Path) -> RecordsFile { records_file.read(io.open(file)) }
