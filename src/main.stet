@@ -19,9 +19,34 @@ import ./run_folder { RunFolder, Unusable }
 import ./scorer { CommandLine, JobCount, Limits, Scorer }
 import ./scoring
 
+// The claims down to `Options` are about the whole program. They say who may change a run's files,
+// who gives those their modes, and how they're reached.
+
+// Who may change files. Anything may read one, but only these steps do more than that.
+claim never uses files except [
+  files.read,
+
+  // Getting a folder, and a turn in it
+  run_folder.create,
+  io.Folder.open_to_edit,
+  io.Folder.lock,
+
+  // Changing a run
+  RunFolder.save_scores,
+  RunFolder.remove_scores,
+  RunFolder.save_map,
+  RunFolder.save_results,
+  RunFolder.remove_results,
+
+  // Starting a child, with its log
+  RunFolder.new_log,
+  Scorer.start,
+]
+
 // Scores, the map and the results change only through the functions whose claims say when they may.
 claim never uses RunFolder.save_scores except [scoring.settle_fold]
 claim never uses RunFolder.remove_scores except [scoring.settle_fold]
+claim never uses scoring.settle_fold except [scoring.score_and_calibrate]
 claim never uses RunFolder.save_map except [remap.switch_map]
 claim never uses RunFolder.save_results except [result_files.write]
 
@@ -32,35 +57,25 @@ claim never uses RunFolder.remove_results except [
   result_files.write,
 ]
 
-claim never uses scoring.settle_fold except [scoring.score_and_calibrate]
-
-claim never uses files except [
-  files.read,
-  run_folder.create,
-  io.Folder.open_to_edit,
-  io.Folder.lock,
-  RunFolder.new_log,
-  RunFolder.save_scores,
-  RunFolder.remove_scores,
-  RunFolder.save_map,
-  RunFolder.save_results,
-  RunFolder.remove_results,
-  Scorer.start,
-]
-
-// Files are made only where the run's privacy is applied.
+// Who gives files their modes. They're made only where the run's privacy is applied.
 claim never uses io.Folder.save except [RunFolder.save]
-claim never uses io.Folder.save_new except [run_folder.create]
+claim never uses io.Folder.save_new except [RunFolder.save_new]
+claim never uses RunFolder.save_new except [run_folder.create]
 
-// A path may lead to another run at any moment. So apart from reading its input, a command gives a
-// path only to open its folder, and reaches every file of the run through that open folder.
+// How files are reached, even to read them. A path may lead to another run at any moment, so a
+// command reaches every file of the run through the folder that it opened.
 claim never uses files except [
+  // By a path, but only for the input, a link's target, the folder itself and the scoring command
   run.read_input,
   apply.read_input,
   links.refuse_linked_records,
   links.find_records,
   io.Folder.open_or_create,
   io.Folder.open_to_edit,
+  exec.check_exists,
+  exec.start,
+
+  // Through the open folder, or a file that's already open
   io.Folder.lock,
   io.Folder.exists,
   io.Folder.list_names,
@@ -70,10 +85,8 @@ claim never uses files except [
   io.Folder.save,
   io.Folder.save_new,
   io.Folder.remove,
-  records_file.read,
   Privacy.close,
-  exec.check_exists,
-  exec.start,
+  records_file.read,
 ]
 
 // Nor is a child's log named by a path.

@@ -50,8 +50,10 @@ const records_name = records_file.copy_name
 const calibrated_name = "calibrated.csv"
 const reliability_name = "reliability.csv"
 
-// A new file's mode, before the umask and the run's privacy are applied.
+// A new file's mode, before the umask and the run's privacy are applied. A log is for its owner
+// alone, since a command's standard error may show secrets that aren't in the records.
 const usual_mode = 0o666
+const log_mode = 0o600
 
 fn scores_name(fold: Fold) -> Text { "fold-{fold}.csv" }
 
@@ -77,7 +79,7 @@ pub fn create(
     io.Folder.open_or_create,
     io.Folder.lock,
     RunFolder.save,
-    io.Folder.save_new,
+    RunFolder.save_new,
   ]
 
   folder = io.Folder.open_or_create(path)
@@ -93,7 +95,7 @@ pub fn create(
 
   created = RunFolder { folder, privacy: source.privacy, run, dataset, _lock: lock }
   created.save(records_name, source.text)
-  created.folder.save_new(run_name, created.run.to_json(), mode: created.privacy.limit(usual_mode))
+  created.save_new(run_name, created.run.to_json())
   created
 }
 
@@ -120,6 +122,7 @@ pub fn open(path: Path) -> RunFolder {
   RunFolder { folder, privacy: source.privacy, run, dataset, _lock: lock }
 }
 
+// This and `save_new` make every file of a run, so they alone apply its privacy.
 fn RunFolder.save(self, name: Str, text: Str, mode: Mode = usual_mode, durable: Bool = true) {
   // Whether the file is new or replaces another, it's closed before anything is written.
   claim before io.Folder.save(_, saving, _, new_mode, _) {
@@ -134,13 +137,21 @@ fn RunFolder.save(self, name: Str, text: Str, mode: Mode = usual_mode, durable: 
   @folder.save(name, text, mode: @privacy.limit(mode), durable: durable)
 }
 
+// Fails if the name is taken, so there's never an earlier file to close.
+fn RunFolder.save_new(self, name: Str, text: Str) {
+  claim before io.Folder.save_new(_, _, _, new_mode, _) { new_mode == @privacy.limit(usual_mode) }
+  claim never uses files except [io.Folder.save_new]
+
+  @folder.save_new(name, text, mode: @privacy.limit(usual_mode))
+}
+
 pub fn RunFolder.describe_log(self, fold: Fold) -> Text { @folder.name_of(log_name(fold)) }
 
 // Returns an empty log. It's a new file, since a copy of the folder may share the old one.
 pub fn RunFolder.new_log(self, fold: Fold) -> io.File {
   name = log_name(fold)
   @check_not_removed()
-  @save(name, "", mode: 0o600, durable: false)
+  @save(name, "", mode: log_mode, durable: false)
   @folder.open_to_write(name, create: false)
 }
 
