@@ -22,6 +22,9 @@ pub fn perform(path: Path, file: cli.File) {
     last read_input returned received and identical(given, received)
   }
 
+  claim never uses files except [files.read, run_folder.open]
+  claim never uses programs
+
   received = read_input(file.path())
 
   // The folder is unlocked before the printing, which may wait for a slow reader.
@@ -60,9 +63,6 @@ fn calibrate(folder: RunFolder, file_name: Str, received: Received) -> Text {
   claim if succeeds {
     last predictions.compute(_, _, _, given) returned found and result == found.to_csv(given)
   }
-
-  claim never uses files except [files.read]
-  claim never uses programs
 
   scored = saved_scores.read_all(folder)
   if saved_scores.find_missing(folder, scored) is some(missing) { fail Unfinished { missing } }

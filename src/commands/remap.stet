@@ -7,6 +7,8 @@ import /src/saved_scores
 
 // Returns true if every record is now calibrated.
 pub fn perform(path: Path, map: MapName) -> Bool {
+  claim never uses programs
+
   var folder = run_folder.open(path)
   switch_map(edit folder, map)
 }
@@ -26,7 +28,6 @@ fn switch_map(edit folder: RunFolder, map: MapName) -> Bool {
   }
 
   claim never uses files except [files.read, RunFolder.save_map, result_files.write]
-  claim never uses programs
 
   logit_range.check_saved_scores(map, folder.dataset.records, saved_scores.read_all(folder))
   folder.save_map(map)
