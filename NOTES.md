@@ -24,11 +24,9 @@ These are the rules that neither SPEC.md nor README.md gives.
 - A record's fold is SipHash-2-4 of its id's UTF-8 bytes, modulo the number of folds, plus 1. So folds differ in size, and aren't balanced by label.
 - The command isn't run for a fold that has no records, and that fold doesn't count as missing.
 - Ids are compared exactly, with no trimming, and can't be empty.
-- The command gets nothing of the other folds. So the model has to be trained beforehand, on other data.
 - A process that's still there 2 s after the command exits is killed, and the fold fails, even if its scores were all printed.
 - There's no limit on what the command prints, and it's all held in memory.
 - Each fold's scores are saved as soon as it ends. An interrupted command may leave no results, and `rerun` writes them again.
-- To accept new scores for a fold, delete its fold-N.csv and rerun.
 - If the command can't be started at all, the exit code is 1, even if the fold keeps its scores.
 
 ### Maps
